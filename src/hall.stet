@@ -1,0 +1,89 @@
+// The state that all connections share: every table, and what each client has yet to be sent.
+// A change runs on a draft, so one that's refused or panics leaves everything as it was.
+import shared_state { SharedState, Table, Tx, Visitor }
+import tasks
+import ./command { Name, Refused }
+import ./room { ClientId, Room }
+
+const max_outbox_size = 64 << 10  // A client that falls further behind than this is disconnected.
+const output_added = tasks.Notify.new()
+
+pub shared port Shared = SharedState<Hall>
+
+// If `is_last` is set, the connection ends once the text is sent.
+pub data Outbox { text: Text = "", is_last: Bool = false }
+
+data Client { outbox: Outbox = Outbox {}, table_name: Name? = none }
+
+// A table only lasts while a client sits at it, so the limit on connections bounds both.
+pub type Hall {
+  clients: Table<ClientId, Client> = Table(),
+  rooms: Table<Name, Room> = Table(),
+  next_client: ClientId = 0,
+}
+
+fn Hall.visit_tables(edit self, edit visitor: Visitor) {
+  @clients.visit(edit visitor)
+  @rooms.visit(edit visitor)
+}
+
+pub fn new() -> SharedState<Hall> { shared_state.new(Hall {}, Hall.visit_tables) }
+
+// Wakes when something is added to the client's outbox.
+pub fn output_for(client: ClientId) -> tasks.Notify { output_added.derive(client) }
+
+pub fn Hall.connect(edit self) -> ClientId {
+  client = @next_client
+  @next_client += 1
+  @clients.put(client, Client {})
+  client
+}
+
+pub fn Hall.disconnect(edit self, edit tx: Tx, client: ClientId) {
+  if @clients.at(client).table_name is some(table_name) { @unseat(edit tx, client, table_name) }
+  @clients.remove(client)
+}
+
+pub fn Hall.tell(edit self, edit tx: Tx, client: ClientId, text: Str) {
+  edit outbox = @clients.at_to_edit(client).outbox
+  if outbox.is_last { return }
+  outbox.is_last = outbox.text.size + text.size > max_outbox_size
+  outbox.text.add(if outbox.is_last { "You fell too far behind. Goodbye.\n" } else { text })
+  tx.wake_all(output_for(client))
+}
+
+pub fn Hall.has_output(self, client: ClientId) -> Bool { @clients.at(client).outbox.text != "" }
+
+pub fn Hall.take_outbox(edit self, client: ClientId) -> Outbox {
+  replace(edit @clients.at_to_edit(client).outbox, Outbox {})
+}
+
+pub fn Hall.join(edit self, edit tx: Tx, client: ClientId, name: Name, table_name: Name) {
+  if @clients.at(client).table_name is not none {
+    fail Refused { reason: "You're already at a table. Type leave first." }
+  }
+
+  @rooms.get_or_insert(table_name, Room(table_name)).join(client, name)
+  @clients.at_to_edit(client).table_name = table_name
+  @deliver(edit tx, table_name)
+}
+
+pub fn Hall.leave(edit self, edit tx: Tx, client: ClientId) {
+  @unseat(edit tx, client, @table_of(client))
+}
+
+fn Hall.table_of(self, client: ClientId) -> Name fails Refused {
+  @clients.at(client).table_name else fail Refused { reason: "Sit down first: join NAME." }
+}
+
+fn Hall.unseat(edit self, edit tx: Tx, client: ClientId, table_name: Name) {
+  @rooms.at_to_edit(table_name).leave(client)
+  @clients.at_to_edit(client).table_name = none
+  @deliver(edit tx, table_name)
+  if @rooms.at(table_name).is_deserted() { @rooms.remove(table_name) }
+}
+
+fn Hall.deliver(edit self, edit tx: Tx, table_name: Name) {
+  notices = @rooms.at_to_edit(table_name).take_notices()
+  for notice in notices { @tell(edit tx, notice.client, notice.text) }
+}

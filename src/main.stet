@@ -1,0 +1,28 @@
+// Odds on the Tortoise: a bookmaking game that players reach with a line-by-line TCP client.
+import cli
+import net
+import tasks
+import server/listener
+import ./hall { Shared }
+import ./talk
+
+// Serves Odds on the Tortoise.
+data Options is cli.Cli {
+  listen: net.Address,  // where players connect, as HOST:PORT
+}
+
+// The exit code is 2 for a bad option, and 1 for any other failure.
+fn main() {
+  Options { listen: address } = cli.read<Options>("tortoise")
+  with Shared = hall.new() {
+    has_listened = listener.serve(
+      address.host,
+      address.port,
+      talk.options,
+      port => Console.line("listening on {address.line_with_port(port)}"),
+      talk.handle_connection,
+      talk.send_goodbye,
+    )
+    if not has_listened { tasks.quit(1) }
+  }
+}
