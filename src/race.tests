@@ -1,0 +1,39 @@
+import random
+import ./order { orders }
+
+test "fewer rolls win, then the distance past the line, then the lot" {
+  paths: List<List<Int>> = [[9, 20], [9, 18, 27], [9, 21], [9, 20], [20]]
+  expect "{judge(paths, Runner.all)}" == "duck, fox, tortoise, badger, hare"
+  expect "{judge(paths, Runner.all.reversed())}" == "duck, fox, badger, tortoise, hare"
+}
+
+test "every finishing order can happen" {
+  expect Runner.all.all(runner => die(runner).has(3))
+
+  dead_heat = Runner.all.map(_ => List.filled_by(7, roll => 3 * (roll + 1)))
+  for wanted in orders.list {
+    expect judge(dead_heat, Runner.all.sorted_by(runner => wanted.place(runner))) == wanted
+  }
+}
+
+test "a runner moves by its own die, and stops once it's over the line" (seed: Int) {
+  var rng = random.new(seed)
+  race = run(edit rng)
+  for runner in Runner.all {
+    var last = 0
+    for square in race.paths[Int(runner)] {
+      expect last < 20 and die(runner).has(square - last)
+      last = square
+    }
+
+    expect last >= 20
+  }
+}
+
+test "any runner can win, and the fox wins more often than the tortoise" {
+  var rng = random.new(1)
+  results = List.filled_by(500, _ => run(edit rng).order)
+  wins = Runner.all.map(runner => results.count(result => result.place(runner) == 1))
+  expect wins.all(count => count >= 10)
+  expect wins[Int(Runner.fox)] > wins[Int(Runner.tortoise)]
+}
