@@ -1,0 +1,173 @@
+// The course of a game. Each round goes from pricing to hunting to the race, and is then settled.
+import arrays
+import random { Rng }
+import ./bet { Bet, Seat, net_gain }
+import ./card { Card, hand_size }
+import ./ledger { Ledger, Shortfall }
+import ./market { Leg, Market, Quote, Slot, Unavailable }
+import ./order { Order }
+import ./race { Race }
+
+pub const round_count = 3
+
+// What's posted for a card that its bookmaker didn't price in time.
+pub const coin_toss: Quote = Quote { bid: 45, ask: 55 }
+
+// A player's prices, while they're still secret.
+pub data Sheet { quotes: [Quote?; hand_size] = [none; hand_size], is_ready: Bool = false }
+
+pub data Hunt {
+  market: Market,
+  turns: List<Seat>,       // those still to come, beginning with the current one
+  slips: List<List<Leg>>,  // the bundle that each seat is assembling
+}
+
+pub type Phase = pricing(List<Sheet>) | hunting(Hunt) | racing(Race) | settled
+
+pub type Game {
+  pub readonly ledger: Ledger,
+  pub readonly round: Int,
+  pub readonly cards: List<Card>,
+  pub readonly phase: Phase,
+}
+
+pub type Refusal =
+  | not_pricing
+  | already_ready
+  | unpriced(Slot)
+  | not_hunting
+  | not_your_turn
+  | empty_slip
+  | unavailable(Unavailable)
+  | cannot_pay(Shortfall)
+
+// A bundle that was accepted.
+pub data Placed { legs: List<Leg>, bets: List<Bet>, is_sure_thing: Bool }
+
+pub fn Game.new(seat_count: Size, edit rng: Rng) -> Game {
+  Game {
+    ledger: Ledger(seat_count),
+    round: 1,
+    cards: card.draw(edit rng),
+    phase: blank_sheets(seat_count),
+  }
+}
+
+fn blank_sheets(seat_count: Size) -> Phase { :pricing(List.filled(seat_count, Sheet {})) }
+
+pub fn Game.post(edit self, seat: Seat, slot: Slot, quote: Quote) fails Refusal {
+  @open_sheet(seat).quotes[slot] = quote
+}
+
+// Makes a player's prices final.
+pub fn Game.declare_ready(edit self, seat: Seat) fails Refusal {
+  edit sheet = @open_sheet(seat)
+  if sheet.quotes.find_where(quote => quote is none) is some(slot) { fail Refusal.unpriced(slot) }
+  sheet.is_ready = true
+}
+
+fn Game.open_sheet(edit self, seat: Seat) -> edit Sheet fails Refusal {
+  :pricing(sheets) = edit @phase else fail Refusal.not_pricing
+  if sheets[seat].is_ready { fail Refusal.already_ready }
+  sheets[seat]
+}
+
+// Everyone gets two turns. The poorest goes first, and the second lap is in the opposite order.
+pub fn Game.open_market(edit self, edit rng: Rng) {
+  :pricing(sheets) = @phase else panic("a market opens after the pricing")
+  quotes = sheets.map(sheet => arrays.map(sheet.quotes, quote => quote else coin_toss))
+
+  var lap = List.filled_by(sheets.size, seat => Seat(seat))
+  rng.shuffle(edit lap)
+  lap.sort_by(seat => @ledger.chips[seat])
+
+  slips = List.filled(lap.size, List<Leg>())
+  @phase = :hunting(Hunt { market: Market(@cards, quotes), turns: lap + lap.reversed(), slips })
+}
+
+// Whose turn it is, if it's anyone's.
+pub fn Game.hunter(self) -> Seat? {
+  :hunting(hunt) = @phase else return none
+  hunt.turns.first()
+}
+
+// A player may assemble a bundle at any time in the hunt. It holds no tickets until it's accepted.
+pub fn Game.add_leg(edit self, seat: Seat, leg: Leg) fails Refusal {
+  :hunting(hunt) = edit @phase else fail Refusal.not_hunting
+  edit slip = hunt.slips[seat]
+  if hunt.market.obstacle(seat, slip + [leg]) is some(obstacle) {
+    fail Refusal.unavailable(obstacle)
+  }
+
+  if edit slip.first_where(each => each.offer == leg.offer) is some(same) {
+    same.tickets += leg.tickets
+  } else {
+    slip.push(leg)
+  }
+}
+
+pub fn Game.clear_slip(edit self, seat: Seat) fails Refusal {
+  :hunting(hunt) = edit @phase else fail Refusal.not_hunting
+  hunt.slips[seat].clear()
+}
+
+// Places the bundle on a player's slip, which ends their turn.
+pub fn Game.submit(edit self, seat: Seat) -> Placed fails Refusal {
+  claim if fails { self == old self }
+  claim if succeeds { (old self).hunter() == seat }
+  claim if succeeds { @ledger.bets == old @ledger.bets + result.bets }
+  claim if succeeds {
+    result.is_sure_thing == every order: Order { net_gain(result.bets, seat, order) > 0 }
+  }
+
+  @check_turn(seat)
+  :hunting(hunt) = edit @phase else panic("there are only turns in a hunt")
+  legs = hunt.slips[seat]
+  if legs.is_empty() { fail Refusal.empty_slip }
+
+  // The market only changes once the ledger has agreed too.
+  var market = copy hunt.market
+  market.fill(seat, legs) catch obstacle { fail Refusal.unavailable(obstacle) }
+  bets = market.bets_for(seat, legs)
+
+  // allow(slow-guard): testing the seats costs far less than checking 120 finishing orders.
+  is_sure_thing = @ledger.accept(seat, bets) catch shortfall { fail Refusal.cannot_pay(shortfall) }
+
+  hunt.market = market
+  hunt.slips[seat].clear()
+  _ = hunt.turns.remove(0)
+  Placed { legs, bets, is_sure_thing }
+}
+
+pub fn Game.pass(edit self, seat: Seat) fails Refusal {
+  @check_turn(seat)
+  :hunting(hunt) = edit @phase else panic("there are only turns in a hunt")
+  _ = hunt.turns.remove(0)
+}
+
+fn Game.check_turn(self, seat: Seat) fails Refusal {
+  if @phase is not :hunting(_) { fail Refusal.not_hunting }
+  if @hunter() != seat { fail Refusal.not_your_turn }
+}
+
+pub fn Game.run_race(edit self, edit rng: Rng) {
+  require @phase is :hunting(hunt) and hunt.turns.is_empty()
+
+  @phase = :racing(race.run(edit rng))
+}
+
+pub fn Game.settle(edit self) {
+  :racing(finished) = @phase else panic("bets are settled after the race")
+  @ledger.settle(finished.order)
+  @phase = :settled
+}
+
+pub fn Game.is_over(self) -> Bool { @phase is :settled and @round == round_count }
+
+pub fn Game.next_round(edit self, edit rng: Rng) {
+  require @phase is :settled and @round < round_count
+
+  @round += 1
+  @cards = card.draw(edit rng)
+  @phase = blank_sheets(@ledger.chips.size)
+}
