@@ -1,9 +1,14 @@
 // Reads the lines that players type.
+import ./bet { Price }
+import ./market { Quote, Slot, max_spread }
 
 // Everyone at a table sees a name, so it mustn't be able to pass for anything else.
 pub type Name = Text where is_name(it)
 
-pub type Command = nothing | help | quit | join(name: Name, table_name: Name) | leave
+pub type Command = nothing | help | quit | join(name: Name, table_name: Name) | leave | play(Move)
+
+// What a player can do at a table.
+pub type Move = look | start | price(List<(Slot, Quote)>) | ready
 
 // Why a player's line had no effect, in words for that player.
 pub data Refused { reason: Text }
@@ -14,7 +19,8 @@ pub fn is_name(word: Str) -> Bool {
 
 pub fn parse(line: [u8]) -> Command fails Refused {
   text = line.utf8_lossy().lower_ascii()
-  match text.words().list() {
+  words = text.words().list()
+  match words {
     [] => :nothing
     ["help"] => :help
     ["quit"] => :quit
@@ -22,6 +28,10 @@ pub fn parse(line: [u8]) -> Command fails Refused {
     ["join", name, table_name] => :join(parse_name(name), parse_name(table_name))
     ["join", ..] => fail Refused { reason: "Write: join NAME, or join NAME TABLE." }
     ["leave"] => :leave
+    ["look"] => :play(:look)
+    ["start"] => :play(:start)
+    ["price", ..] => :play(:price(parse_quotes(words[1..])))
+    ["ready"] => :play(:ready)
     else => fail Refused { reason: "That isn't a command. Type help for the list." }
   }
 }
@@ -29,4 +39,32 @@ pub fn parse(line: [u8]) -> Command fails Refused {
 fn parse_name(word: Str) -> Name fails Refused {
   Name.of(word)
     else fail Refused { reason: "A name is a letter and then up to 11 letters or digits." }
+}
+
+fn parse_quotes(words: [Str]) -> List<(Slot, Quote)> fails Refused {
+  if words.is_empty() or words.size % 3 != 0 {
+    fail Refused { reason: "Write a claim, a buying price and a selling price: price A 30 40." }
+  }
+
+  words.chunks(3).map(each => (parse_slot(each[0]), parse_quote(each[1], each[2])))
+}
+
+fn parse_slot(word: Str) -> Slot fails Refused {
+  ["a", "b", "c", "d", "e"].find(word) else fail Refused { reason: "The claims are A to E." }
+}
+
+fn parse_quote(bid_word: Str, ask_word: Str) -> Quote fails Refused {
+  (bid, ask) = (parse_price(bid_word), parse_price(ask_word))
+  if not market.is_fair_spread(bid, ask) {
+    fail Refused {
+      reason: "Your selling price has to be 0 to {max_spread} above your buying price.",
+    }
+  }
+
+  Quote { bid, ask }
+}
+
+fn parse_price(word: Str) -> Price fails Refused {
+  if word.parse_digits(10) is some(number) and Price.of(number) is some(price) { return price }
+  fail Refused { reason: "A price is a whole number from 0 to 100." }
 }

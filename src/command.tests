@@ -12,3 +12,19 @@ test "a name is short and plain" {
 test "other lines are refused" {
   expect parse(each("dance", "join", "join a b c", "quit now")) fails Refused { .. }
 }
+
+expect parse("price A 0 10 e 100 100")
+  == :play(:price([(0, Quote { bid: 0, ask: 10 }), (4, Quote { bid: 100, ask: 100 })]))
+
+test "a bad price refuses its whole line" {
+  bad = each(
+    "b 30",
+    "f 30 40",
+    "b 30 41",
+    "b 31 30",
+    "b -1 5",
+    "b 95 101",
+    "b 1 99999999999999999999",
+  )
+  expect parse("price a 30 40 {bad}") fails Refused { .. }
+}

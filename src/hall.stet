@@ -2,7 +2,7 @@
 // A change runs on a draft, so one that's refused or panics leaves everything as it was.
 import shared_state { SharedState, Table, Tx, Visitor }
 import tasks
-import ./command { Name, Refused }
+import ./command { Move, Name, Refused }
 import ./room { ClientId, Room }
 
 const max_outbox_size = 64 << 10  // A client that falls further behind than this is disconnected.
@@ -70,6 +70,29 @@ pub fn Hall.join(edit self, edit tx: Tx, client: ClientId, name: Name, table_nam
 
 pub fn Hall.leave(edit self, edit tx: Tx, client: ClientId) {
   @unseat(edit tx, client, @table_of(client))
+}
+
+pub fn Hall.play(edit self, edit tx: Tx, client: ClientId, move: Move) {
+  table_name = @table_of(client)
+  @rooms.at_to_edit(table_name).play(client, move)
+  @deliver(edit tx, table_name)
+}
+
+pub fn Hall.due_tables(self, now: MonotonicTime) -> List<Name> {
+  @rooms.keys_where((_, each) => each.is_due(now))
+}
+
+// A player may have acted or left since the table was found to be due, so this asks again.
+pub fn Hall.advance(edit self, edit tx: Tx, table_name: Name) {
+  edit found = @rooms.get_to_edit(table_name) else return
+  if found.is_due(Clock.monotonic()) { found.advance() }
+  @deliver(edit tx, table_name)
+}
+
+pub fn Hall.call_off(edit self, edit tx: Tx, table_name: Name) {
+  edit found = @rooms.get_to_edit(table_name) else return
+  found.end_game("The server made a mistake, and this game is called off. Sorry.\n")
+  @deliver(edit tx, table_name)
 }
 
 fn Hall.table_of(self, client: ClientId) -> Name fails Refused {

@@ -5,6 +5,7 @@ import tasks
 import server/listener
 import ./hall { Shared }
 import ./talk
+import ./ticker
 
 // Serves Odds on the Tortoise.
 data Options is cli.Cli {
@@ -22,6 +23,7 @@ fn main() {
       port => Console.line("listening on {address.line_with_port(port)}"),
       talk.handle_connection,
       talk.send_goodbye,
+      background: ticker.run,
     )
     if not has_listened { tasks.quit(1) }
   }

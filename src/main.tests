@@ -1,7 +1,7 @@
 // These tests run the real main on a simulated network and clock, so a wait takes no time and a
 // race between clients can be repeated.
 import tasks
-import server/scenarios { checkpoint, close, send_sigterm, write_bytes }
+import server/scenarios { checkpoint, close, send_sigterm, wait, write_bytes }
 import ./manual
 
 fn with_server(scenario: fn()) {
@@ -69,5 +69,54 @@ test "a shutdown says goodbye, and doesn't wait for an idle client" with scenari
     expect since.exit_codes() == [0]
     expect checkpoint().at - since.at < 1000
     expect receive("ann") == "The server is shutting down. Goodbye.\n"
+  })
+}
+
+// Prices every claim alike.
+fn prices(bid: Int, ask: Int) -> Text {
+  "price " + ["a", "b", "c", "d", "e"].map(letter => "{letter} {bid} {ask}").join(" ")
+}
+
+fn start_game(names: [Str]) {
+  for name in names { _ = send(name, "join {name}") }
+  _ = send(names[0], "start")
+  for name in names { _ = receive(name) }
+}
+
+test "a game needs two players, and nobody can join it late" with scenarios {
+  with_server(() => {
+    expect send("ann", "join ann\nready").ends_with("! The game hasn't started. Type start.\n")
+    expect send("ann", "start").starts_with("! You need a rival.")
+    expect send("bo", "join bo\nstart").contains("Round 1 of 3: post your prices")
+    expect send("ann", "start").ends_with("240 seconds left.\n! The game has already started.\n")
+    expect send("cy", "join cy").contains("! That table is in a game.")
+
+    // The table goes when its last player does.
+    for name in ["ann", "bo"] { close(name) }
+    wait(1s)
+    expect send("cy", "join cy").starts_with("cy sits down. At table main: cy.\n")
+  })
+}
+
+test "prices stay secret until everyone's are final" with scenarios {
+  with_server(() => {
+    start_game(["ann", "bo"])
+    expect send("ann", "price a 71 77\nready").ends_with("! You haven't priced B yet.\n")
+    expect send("ann", "{prices(71, 77)}\nready").ends_with("77\nann is ready.\n")
+    expect send("ann", "price a 1 2") == "! Your prices are final.\n"
+
+    seen = send("bo", "look\n{prices(20, 30)}\nlook\nstart")
+    expect not seen.contains("71") and not seen.contains("77")
+    expect send("bo", "ready").contains("Round 1 of 3: the hunt")
+  })
+}
+
+test "the pricing ends after four minutes" with scenarios {
+  with_server(() => {
+    start_game(["ann", "bo"])
+    wait(238s)
+    expect receive("ann") == ""
+    wait(2s)
+    expect receive("ann").contains("Round 1 of 3: the hunt")
   })
 }

@@ -1,51 +1,174 @@
-// One table: who sits at it, and what each of them is told.
-import ./command { Name, Refused }
+// One table: who sits at it, the pace of its game, and what each player is told.
+import random { Rng }
+import ./bet { Seat }
+import ./command { Move, Name, Refused }
+import ./game { Game }
+import ./market { Quote, Slot }
+import ./view
 
 const max_seats = 6
+const pricing_time = 4m
 
 pub type ClientId = Int
 
 // Text to send to a client, in whole lines.
 pub data Notice { client: ClientId, text: Text }
 
-data Player { name: Name, client: ClientId }
+// Someone who leaves during a game keeps their seat until it ends, since their bets stand.
+type Occupant = person(ClientId) | departed
 
-pub type Room { name: Name, players: List<Player> = [], notices: List<Notice> = [] }
+data Player { name: Name, occupant: Occupant }
+
+pub type Room {
+  name: Name,
+  players: List<Player> = [],  // by seat
+  game: Game? = none,
+  deadline: MonotonicTime? = none,  // when the game moves on by itself
+  notices: List<Notice> = [],
+}
 
 pub fn Room.new(name: Name) -> Room { Room { name } }
 
-pub fn Room.is_deserted(self) -> Bool { @players.is_empty() }
+pub fn Room.is_deserted(self) -> Bool { not @players.any(player => player.occupant is :person(_)) }
 
 // Returns what the changes since the last call have to tell the players, in order.
 pub fn Room.take_notices(edit self) -> List<Notice> { replace(edit @notices, []) }
 
 pub fn Room.join(edit self, client: ClientId, name: Name) fails Refused {
+  if @game is not none {
+    fail Refused { reason: "That table is in a game. Wait, or try another: join {name} TABLE." }
+  }
+
   if @players.size >= max_seats {
     fail Refused { reason: "That table is full. Try another: join {name} TABLE." }
   }
 
   if @names().has(name) { fail Refused { reason: "That name is taken at this table." } }
-  @players.push(Player { name, client })
-  @announce("{name} sits down. At table {@name}: {@names().join(", ")}.\n")
+  @players.push(Player { name, occupant: :person(client) })
+  @announce("{name} sits down. {@seating()}")
 }
 
 pub fn Room.leave(edit self, client: ClientId) {
   seat = @seat_of(client)
   @announce("{@players[seat].name} leaves the table.\n")
-  @players.remove(seat)
+  if @game is none { @players.remove(seat) } else { @players[seat].occupant = :departed }
+}
+
+// If this fails, the caller has to discard the room's changes.
+pub fn Room.play(edit self, client: ClientId, move: Move) fails Refused {
+  seat = @seat_of(client)
+  {
+    match move {
+      :look => @tell(seat, @scene(seat))
+      :start => @start()
+      :price(quotes) => @post(seat, quotes)
+      :ready => @declare_ready(seat)
+    }
+  } catch game.Refusal(refusal) {
+    fail Refused { reason: view.refusal(refusal) }
+  }
+}
+
+pub fn Room.is_due(self, now: MonotonicTime) -> Bool { @deadline is some(time) and time <= now }
+
+// Moves the game on, once its deadline has passed.
+pub fn Room.advance(edit self) {
+  match @running().phase {
+    :pricing(_) => @begin_hunt()
+    :hunting(_) | :racing(_) | :settled => @deadline = none
+  }
+}
+
+pub fn Room.end_game(edit self, last_words: Str) {
+  @game = none
+  @deadline = none
+  @players.retain(player => player.occupant is not :departed)
+  @announce("{last_words}{@seating()}Type start to play again.\n")
+}
+
+// What a player sees when they look.
+fn Room.scene(self, seat: Seat) -> Text {
+  current = @game else return @seating()
+  match current.phase {
+    :pricing(sheets) => {
+      view.round_heading(current, "post your prices")
+        + view.sheet(current.cards, sheets[seat])
+        + view.pricing_hint
+        + @time_left()
+    }
+    :hunting(_) | :racing(_) | :settled => view.round_heading(current, "the hunt")
+  }
+}
+
+fn Room.start(edit self) fails Refused {
+  if @game is not none { fail Refused { reason: "The game has already started." } }
+  if @players.size < 2 { fail Refused { reason: "You need a rival." } }
+
+  var rng = fresh_rng()
+  @game = Game(@players.size, edit rng)
+  @begin_pricing()
+}
+
+fn Room.begin_pricing(edit self) {
+  @allow(pricing_time)
+  @show_scene()
+}
+
+fn Room.post(edit self, seat: Seat, quotes: [(Slot, Quote)]) {
+  @check_started()
+  edit current = @running()
+  for (slot, quote) in quotes { current.post(seat, slot, quote) }
+  :pricing(sheets) = current.phase else panic("a price was just posted")
+  @tell(seat, view.sheet(current.cards, sheets[seat]))
+}
+
+fn Room.declare_ready(edit self, seat: Seat) {
+  @check_started()
+  @running().declare_ready(seat)
+  @announce("{@players[seat].name} is ready.\n")
+  if @running().phase is :pricing(sheets) and sheets.all(sheet => sheet.is_ready) { @begin_hunt() }
+}
+
+fn Room.begin_hunt(edit self) {
+  var rng = fresh_rng()
+  @running().open_market(edit rng)
+  @show_scene()
+}
+
+fn Room.check_started(self) fails Refused {
+  if @game is none {
+    fail Refused { reason: "The game hasn't started. Type start." }
+  }
+}
+
+fn Room.running(self) -> edit Game { @game else panic("this is only called during a game") }
+
+// Each draw has a seed of its own, so nothing that players have seen tells them the next dice.
+fn fresh_rng() -> Rng { random.new(Random.below(Int.max_value())) }
+
+fn Room.allow(edit self, time: Duration) { @deadline = Clock.monotonic() + time }
+
+fn Room.time_left(self) -> Text {
+  view.time_left((@deadline else panic("a game always has a deadline")) - Clock.monotonic())
 }
 
 fn Room.names(self) -> List<Text> { @players.map(player => player.name) }
 
-fn Room.seat_of(self, client: ClientId) -> Int {
-  @players.find_where(player => player.client == client)
+fn Room.seating(self) -> Text { "At table {@name}: {@names().join(", ")}.\n" }
+
+fn Room.seat_of(self, client: ClientId) -> Seat {
+  @players.find_where(player => player.occupant == :person(client))
     else panic("the hall only sends a table its own clients")
 }
 
-fn Room.tell(edit self, seat: Int, text: Str) {
-  @notices.push(Notice { client: @players[seat].client, text })
+fn Room.tell(edit self, seat: Seat, text: Str) {
+  if @players[seat].occupant is :person(client) { @notices.push(Notice { client, text }) }
 }
 
 fn Room.announce(edit self, text: Str) {
   for seat in 0..@players.size { @tell(seat, text) }
+}
+
+fn Room.show_scene(edit self) {
+  for seat in 0..@players.size { @tell(seat, @scene(seat)) }
 }

@@ -58,6 +58,7 @@ fn run(edit state: Hall, edit tx: Tx, client: ClientId, request: Command) {
     :help => state.tell(edit tx, client, manual.help)
     :join(name, table_name) => state.join(edit tx, client, name, table_name)
     :leave => state.leave(edit tx, client)
+    :play(move) => state.play(edit tx, client, move)
   }
 }
 
