@@ -1,6 +1,6 @@
 // Reads the lines that players type.
-import ./bet { Price }
-import ./market { Quote, Slot, max_spread }
+import ./bet { Price, Tickets, max_tickets }
+import ./market { Quote, Side, Slot, max_spread }
 
 // Everyone at a table sees a name, so it mustn't be able to pass for anything else.
 pub type Name = Text where is_name(it)
@@ -8,7 +8,18 @@ pub type Name = Text where is_name(it)
 pub type Command = nothing | help | quit | join(name: Name, table_name: Name) | leave | play(Move)
 
 // What a player can do at a table.
-pub type Move = look | start | price(List<(Slot, Quote)>) | ready
+pub type Move =
+  | look
+  | start
+  | price(List<(Slot, Quote)>)
+  | ready
+  | trade(Trade)
+  | clear
+  | submit
+  | pass
+
+// A line for the player's slip, with the bookmaker still to be looked up.
+pub data Trade { side: Side, tickets: Tickets, slot: Slot, maker: Name }
 
 // Why a player's line had no effect, in words for that player.
 pub data Refused { reason: Text }
@@ -32,6 +43,11 @@ pub fn parse(line: [u8]) -> Command fails Refused {
     ["start"] => :play(:start)
     ["price", ..] => :play(:price(parse_quotes(words[1..])))
     ["ready"] => :play(:ready)
+    ["buy", ..] => :play(:trade(parse_trade(:buy, words[1..])))
+    ["sell", ..] => :play(:trade(parse_trade(:sell, words[1..])))
+    ["clear"] => :play(:clear)
+    ["submit"] => :play(:submit)
+    ["pass"] => :play(:pass)
     else => fail Refused { reason: "That isn't a command. Type help for the list." }
   }
 }
@@ -67,4 +83,22 @@ fn parse_quote(bid_word: Str, ask_word: Str) -> Quote fails Refused {
 fn parse_price(word: Str) -> Price fails Refused {
   if word.parse_digits(10) is some(number) and Price.of(number) is some(price) { return price }
   fail Refused { reason: "A price is a whole number from 0 to 100." }
+}
+
+// Reads what follows the verb in `buy 2 A from ann`. The count and the preposition are optional.
+fn parse_trade(side: Side, words: [Str]) -> Trade fails Refused {
+  has_count = words.first() is some(first) and first[0].is_digit()
+  tickets = if has_count { parse_tickets(words[0]) } else { 1 }
+  (slot, maker) = match words[if has_count { 1 } else { 0 }..] {
+    [slot, maker] => (slot, maker)
+    [slot, word, maker] if word == side.preposition => (slot, maker)
+    else => fail Refused { reason: "Write it like this: {side.name} 2 A {side.preposition} ann." }
+  }
+
+  Trade { side, tickets, slot: parse_slot(slot), maker: parse_name(maker) }
+}
+
+fn parse_tickets(word: Str) -> Tickets fails Refused {
+  if word.parse_digits(10) is some(number) and Tickets.of(number) is some(count) { return count }
+  fail Refused { reason: "You can trade 1 to {max_tickets} tickets at a price." }
 }

@@ -28,3 +28,15 @@ test "a bad price refuses its whole line" {
   )
   expect parse("price a 30 40 {bad}") fails Refused { .. }
 }
+
+test "a trade's count and preposition are optional" {
+  one = Trade { side: :buy, tickets: 1, slot: 1, maker: "ann" }
+  expect parse(each("buy B ann", "buy b from Ann", "buy 1 B ann")) == :play(:trade(one))
+  expect parse("sell 3 B to ann") == :play(:trade(Trade { ..one, side: :sell, tickets: 3 }))
+  expect parse("buy B from from") == :play(:trade(Trade { ..one, maker: "from" }))
+}
+
+test "a muddled trade is refused" {
+  rest = each("", "2", "b", "0 b ann", "4 b ann", "-1 b ann", "2x b ann", "b to ann", "b ann bo cy")
+  expect parse("buy {rest}") fails Refused { .. }
+}

@@ -120,3 +120,87 @@ test "the pricing ends after four minutes" with scenarios {
     expect receive("ann").contains("Round 1 of 3: the hunt")
   })
 }
+
+// Starts a game in which each player prices every claim alike, and returns the order of the first
+// lap of turns.
+fn start_hunt(bookmakers: [(Str, Int)]) -> List<Text> {
+  start_game(bookmakers.map(((name, _)) => name))
+  for (name, price) in bookmakers[1..] { _ = send(name, "{prices(price, price)}\nready") }
+  (last, price) = bookmakers[0]
+  turns = line_after("Turns: ", send(last, "{prices(price, price)}\nready")).trim_suffix(".")
+  for (name, _) in bookmakers { _ = receive(name) }
+  turns.split_text(", ").list()[..bookmakers.size].map(name => Text(name))
+}
+
+// The rest of the first line that has `start` in it.
+fn line_after(start: Str, text: Str) -> Text {
+  (text.cut_text(start).1 else panic("no {start} in {text}")).cut('\n').0
+}
+
+fn pass_until_turn_of(name: Str, lap: [Text]) {
+  for other in lap[..lap.find_where(each => each == name) else panic("no such player")] {
+    _ = send(other, "pass")
+  }
+
+  for each in lap { _ = receive(each) }
+}
+
+test "a sure thing is announced and rewarded, and a gamble is shown how it loses" with scenarios {
+  with_server(() => {
+    lap = start_hunt([("ann", 50), ("bo", 30), ("cy", 42)])
+    pass_until_turn_of("ann", lap)
+    expect send("ann", "buy 2 a from bo").starts_with("Your slip:\n  buy 2 A from bo at 30  (")
+    _ = send("ann", "sell 2 a to cy")
+    expect receive("bo") == ""
+
+    _ = send("ann", "submit")
+    expect line_after("A SURE THING! ", receive("bo"))
+      == "It gains at least 24 in all 120 finishing orders. Bonus: 50."
+    board = send("bo", "look")
+    expect line_after("  ann ", board).words().first() == "550"
+    expect line_after("  bo ", board).words().list()[..3] == ["500", "30/30(1)", "30/30"]
+
+    hunter = (lap + lap.reversed())[(lap.find("ann") else panic("ann is playing")) + 1]
+    (rival, loss) = if hunter == "ann" { ("bo", 30) } else { ("ann", 50) }
+    expect send(hunter, "buy b {rival}\nsubmit")
+      .contains("A gamble. It loses {loss} if they finish ")
+  })
+}
+
+test "a bet is refused with its reason, and the turn goes on" with scenarios {
+  with_server(() => {
+    pass_until_turn_of("ann", start_hunt([("ann", 50), ("bo", 100)]))
+    expect send("bo", "pass").starts_with("! It isn't your turn")
+    expect send("ann", "submit").starts_with("! Your slip is empty.")
+    expect send("ann", "buy a ann") == "! You can't bet with yourself.\n"
+    expect send("ann", "buy a zed") == "! There's no zed at this table.\n"
+    expect send("ann", "buy 3 a bo\nbuy a bo")
+      .contains("! There's room for 3 tickets to buy A from bo.")
+    all_in = ["b", "c", "d", "e"].map(letter => "buy 3 {letter} bo\n").join("")
+    expect send("ann", "{all_in}submit").contains("! ann couldn't pay: they'd be down ")
+    expect send("ann", "clear") == "Your slip is empty.\n"
+    expect receive("bo") == ""
+    expect send("ann", "pass").starts_with("ann passes.\n")
+  })
+}
+
+test "a turn ends after two minutes, and its slip isn't placed" with scenarios {
+  with_server(() => {
+    lap = start_hunt([("ann", 50), ("bo", 50)])
+    _ = send(lap[0], "buy a {lap[1]}")
+    wait(117s)
+    expect receive(lap[1]) == ""
+    wait(3s)
+    expect receive(lap[1]).starts_with("{lap[0]} runs out of time.\nYour turn.")
+  })
+}
+
+test "hunters who all submit at once never share the same tickets" with scenarios {
+  with_server(() => {
+    lap = start_hunt([("ann", 50), ("bo", 50), ("cy", 50), ("di", 50)])
+    for name in lap[..3] { _ = send(name, "buy 2 a {lap[3]}") }
+    _ = simulate(only: [], () => tasks.map(lap[..3], name => send(name, "submit\nsubmit")))
+    seen = receive(lap[3])
+    expect seen.count("places a bundle") == 1 and seen.starts_with("{lap[0]} places a bundle")
+  })
+}

@@ -12,7 +12,11 @@ pub data Quote { bid: Price, ask: Price } where is_fair_spread(bid, ask)
 
 pub fn is_fair_spread(bid: Price, ask: Price) -> Bool { 0 <= ask - bid <= max_spread }
 
-pub type Side = buy | sell  // what the hunter does
+// What the hunter does.
+pub table Side | preposition: Str {
+  buy          | "from"
+  sell         | "to"
+}
 
 // One of a bookmaker's prices.
 pub data Offer { side: Side, slot: Slot, maker: Seat }

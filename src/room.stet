@@ -1,13 +1,14 @@
 // One table: who sits at it, the pace of its game, and what each player is told.
 import random { Rng }
 import ./bet { Seat }
-import ./command { Move, Name, Refused }
-import ./game { Game }
-import ./market { Quote, Slot }
+import ./command { Move, Name, Refused, Trade }
+import ./game { Game, Hunt }
+import ./market { Leg, Offer, Quote, Slot }
 import ./view
 
 const max_seats = 6
 const pricing_time = 4m
+const turn_time = 2m
 
 pub type ClientId = Int
 
@@ -57,15 +58,23 @@ pub fn Room.leave(edit self, client: ClientId) {
 // If this fails, the caller has to discard the room's changes.
 pub fn Room.play(edit self, client: ClientId, move: Move) fails Refused {
   seat = @seat_of(client)
+  if @game is none and move is not (:look | :start) {
+    fail Refused { reason: "The game hasn't started. Type start." }
+  }
+
   {
     match move {
       :look => @tell(seat, @scene(seat))
       :start => @start()
       :price(quotes) => @post(seat, quotes)
       :ready => @declare_ready(seat)
+      :trade(trade) => @add_to_slip(seat, trade)
+      :clear => @clear_slip(seat)
+      :submit => @submit(seat)
+      :pass => @pass(seat, "passes")
     }
   } catch game.Refusal(refusal) {
-    fail Refused { reason: view.refusal(refusal) }
+    fail Refused { reason: view.refusal(@names(), refusal) }
   }
 }
 
@@ -75,7 +84,8 @@ pub fn Room.is_due(self, now: MonotonicTime) -> Bool { @deadline is some(time) a
 pub fn Room.advance(edit self) {
   match @running().phase {
     :pricing(_) => @begin_hunt()
-    :hunting(_) | :racing(_) | :settled => @deadline = none
+    :hunting(hunt) => @pass(hunt.turns[0], "runs out of time") catch _ { panic("it's their turn") }
+    :racing(_) | :settled => @deadline = none
   }
 }
 
@@ -96,7 +106,8 @@ fn Room.scene(self, seat: Seat) -> Text {
         + view.pricing_hint
         + @time_left()
     }
-    :hunting(_) | :racing(_) | :settled => view.round_heading(current, "the hunt")
+    :hunting(_) => @board() + @slip(seat) + @turn_prompt(seat)
+    :racing(_) | :settled => view.round_heading(current, "the race")
   }
 }
 
@@ -115,7 +126,6 @@ fn Room.begin_pricing(edit self) {
 }
 
 fn Room.post(edit self, seat: Seat, quotes: [(Slot, Quote)]) {
-  @check_started()
   edit current = @running()
   for (slot, quote) in quotes { current.post(seat, slot, quote) }
   :pricing(sheets) = current.phase else panic("a price was just posted")
@@ -123,7 +133,6 @@ fn Room.post(edit self, seat: Seat, quotes: [(Slot, Quote)]) {
 }
 
 fn Room.declare_ready(edit self, seat: Seat) {
-  @check_started()
   @running().declare_ready(seat)
   @announce("{@players[seat].name} is ready.\n")
   if @running().phase is :pricing(sheets) and sheets.all(sheet => sheet.is_ready) { @begin_hunt() }
@@ -132,13 +141,65 @@ fn Room.declare_ready(edit self, seat: Seat) {
 fn Room.begin_hunt(edit self) {
   var rng = fresh_rng()
   @running().open_market(edit rng)
-  @show_scene()
+  @announce(@board() + "Turns: {@hunt().turns.map(seat => @players[seat].name).join(", ")}.\n")
+  @begin_turn()
 }
 
-fn Room.check_started(self) fails Refused {
-  if @game is none {
-    fail Refused { reason: "The game hasn't started. Type start." }
+fn Room.begin_turn(edit self) {
+  hunter = @running().hunter() else return @begin_race()
+  @allow(turn_time)
+  for seat in 0..@players.size {
+    // The hunter has only just seen the board, unless a bundle has changed it.
+    has_changed = seat == hunter and not @hunt().market.taken.is_empty()
+    @tell(seat, if has_changed { @scene(seat) } else { @turn_prompt(seat) })
   }
+}
+
+fn Room.turn_prompt(self, seat: Seat) -> Text {
+  hunter = @hunt().turns[0]
+  if seat != hunter { return "{@players[hunter].name} is hunting. {@time_left()}" }
+  view.hunting_hint(@players[(seat + 1) % @players.size].name) + @time_left()
+}
+
+fn Room.add_to_slip(edit self, seat: Seat, trade: Trade) {
+  Trade { side, tickets, slot, maker: name } = trade
+  maker = @names().find(name) else fail Refused { reason: "There's no {name} at this table." }
+  @running().add_leg(seat, Leg { offer: Offer { side, slot, maker }, tickets })
+  @tell(seat, @slip(seat))
+}
+
+fn Room.clear_slip(edit self, seat: Seat) {
+  @running().clear_slip(seat)
+  @tell(seat, @slip(seat))
+}
+
+fn Room.submit(edit self, seat: Seat) {
+  placed = @running().submit(seat)
+  @announce(view.verdict(@hunt().market, @names(), seat, placed))
+  @begin_turn()
+}
+
+fn Room.pass(edit self, seat: Seat, verb: Str) {
+  @running().pass(seat)
+  @announce("{@players[seat].name} {verb}.\n")
+  @begin_turn()
+}
+
+fn Room.begin_race(edit self) {
+  @deadline = none
+  @announce("No more bets.\n")
+}
+
+fn Room.board(self) -> Text {
+  view.round_heading(@running(), "the hunt")
+    + view.board(@hunt().market, @names(), @running().ledger.chips)
+}
+
+fn Room.slip(self, seat: Seat) -> Text { view.slip(@hunt().market, @names(), @hunt().slips[seat]) }
+
+fn Room.hunt(self) -> read Hunt {
+  :hunting(hunt) = @running().phase else panic("this is only called during a hunt")
+  hunt
 }
 
 fn Room.running(self) -> edit Game { @game else panic("this is only called during a game") }

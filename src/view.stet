@@ -1,8 +1,10 @@
 // Puts the game into words. `names` is by seat, and each result is whole lines unless it says not.
 import unicode
-import ./card { Card }
-import ./game { Game, Refusal, Sheet, round_count }
-import ./market { Slot, max_spread }
+import ./bet { Seat, max_tickets }
+import ./card { Card, hand_size }
+import ./game { Game, Placed, Refusal, Sheet, round_count }
+import ./ledger { bonus }
+import ./market { Leg, Market, Offer, Slot, max_spread }
 
 pub fn letter(slot: Slot) -> Str { ["A", "B", "C", "D", "E"][slot] }
 
@@ -36,18 +38,91 @@ pub const pricing_hint: Text = """
 
   """
 
+// The claims, and everyone's chips and prices.
+pub fn board(market: Market, names: [Text], chips: [Int]) -> Text {
+  var claims = List<List<Text>>(), heading: List<Text> = ["", "chips"]
+  for slot, card in market.cards {
+    claims.push([letter(slot), "{card}"])
+    heading.push(letter(slot))
+  }
+
+  var rows: List<List<Text>> = [heading]
+  for maker, name in names {
+    var row: List<Text> = [name, "{chips[maker]}"]
+    for slot in 0..hand_size {
+      bid = price_tag(market, Offer { side: :sell, slot, maker })
+      row.push("{bid}/{price_tag(market, Offer { side: :buy, slot, maker })}")
+    }
+
+    rows.push(row)
+  }
+
+  legend = if market.taken.is_empty() { "" } else { "(2) is the tickets left; - is none.\n" }
+  "{columns(claims)}\n{columns(rows, [:left, :right])}"
+    + "30/40 means that you can sell to them at 30, or buy from them at 40.\n{legend}"
+}
+
+fn price_tag(market: Market, offer: Offer) -> Text {
+  left = market.tickets_left(offer)
+  if left == 0 { return "-" }
+  if left == max_tickets { "{market.price(offer)}" } else { "{market.price(offer)}({left})" }
+}
+
+pub fn legs(market: Market, names: [Text], bundle: [Leg]) -> Text {
+  columns(bundle.map(leg => {
+    Offer { side, slot, maker } = leg.offer
+    trade = "{side.name} {leg.tickets} {letter(slot)} {side.preposition} {names[maker]}"
+    ["{trade} at {market.price(leg.offer)}", "({market.cards[slot]})"]
+  }))
+}
+
+pub fn slip(market: Market, names: [Text], bundle: [Leg]) -> Text {
+  if bundle.is_empty() {
+    "Your slip is empty.\n"
+  } else {
+    "Your slip:\n{legs(market, names, bundle)}"
+  }
+}
+
+pub fn hunting_hint(rival: Str) -> Text {
+  "Your turn. Fill your slip, as in: buy 2 A from {rival}, or sell B to {rival}.\n"
+    + "Then submit, or else pass. "
+}
+
+// Says what a bundle was, and what the check of every finishing order found.
+pub fn verdict(market: Market, names: [Text], hunter: Seat, placed: Placed) -> Text {
+  worst = bet.worst_case(placed.bets, hunter)
+  finding = if placed.is_sure_thing {
+    "A SURE THING! It gains at least {worst.gain} in all 120 finishing orders. Bonus: {bonus}."
+  } else {
+    outcome = if worst.gain == 0 { "only breaks even" } else { "loses {-worst.gain}" }
+    "A gamble. It {outcome} if they finish {worst.order}."
+  }
+
+  "{names[hunter]} places a bundle:\n{legs(market, names, placed.legs)}{finding}\n"
+}
+
 pub fn time_left(left: Duration) -> Text {
   "{max(left.ms(), 0).ceil_div(1000).with_noun("second", "seconds")} left.\n"
 }
 
-// One sentence, with no line break.
-pub fn refusal(reason: Refusal) -> Text {
+// This has no line break.
+pub fn refusal(names: [Text], reason: Refusal) -> Text {
   match reason {
     :not_pricing => "It isn't time to post prices."
     :already_ready => "Your prices are final."
     :unpriced(slot) => "You haven't priced {letter(slot)} yet."
-    :not_hunting | :not_your_turn | :empty_slip | :unavailable(_) | :cannot_pay(_) => {
-      "You can't bet now."
+    :not_hunting => "It isn't time to bet."
+    :not_your_turn => "It isn't your turn, but you can fill your slip while you wait."
+    :empty_slip => "Your slip is empty. Buy or sell something, or pass."
+    :unavailable(:own_price) => "You can't bet with yourself."
+    :unavailable(:too_few_left(Offer { side, slot, maker }, left)) => {
+      trade = "{side.name} {letter(slot)} {side.preposition} {names[maker]}"
+      "There's room for {left.with_noun("ticket", "tickets")} to {trade}. Type clear to start over."
+    }
+    :cannot_pay(shortfall) => {
+      "{names[shortfall.seat]} couldn't pay: they'd be down {-shortfall.worst.gain} in all if "
+        + "the runners finish {shortfall.worst.order}. Type clear to start over."
     }
   }
 }
