@@ -1,7 +1,7 @@
 // These tests run the real main on a simulated network and clock, so a wait takes no time and a
 // race between clients can be repeated.
 import tasks
-import server/scenarios { checkpoint, close, send_sigterm, wait, write_bytes }
+import server/scenarios { checkpoint, close, send_sigterm, wait, write_bytes, write_bytes_until }
 import ./manual
 
 fn with_server(scenario: fn()) {
@@ -202,5 +202,49 @@ test "hunters who all submit at once never share the same tickets" with scenario
     _ = simulate(only: [], () => tasks.map(lap[..3], name => send(name, "submit\nsubmit")))
     seen = receive(lap[3])
     expect seen.count("places a bundle") == 1 and seen.starts_with("{lap[0]} places a bundle")
+  })
+}
+
+// Lets time pass until the text arrives, and returns all that arrived.
+fn receive_until(connection: Str, text: Str) -> Text {
+  seen = write_bytes_until(connection, "", 30m, reply => reply.bytes().contains(text)).bytes()
+  expect seen.contains(text)
+  seen.utf8_lossy()
+}
+
+test "a bet is settled by the race, even if its loser has left" with scenarios {
+  with_server(() => {
+    lap = start_hunt([("ann", 40), ("bo", 40)])
+    (buyer, seller) = (lap[0], lap[1])
+    _ = send(buyer, "buy 2 c {seller}\nsubmit")
+    _ = send(seller, "pass\npass\nleave")
+    expect send(buyer, "pass").ends_with("No more bets. They're off!\n")
+    expect send(buyer, "buy a {seller}") == "! It isn't time to bet.\n"
+
+    results = receive_until(buyer, "They finish")
+    expect results.contains("After 2 rolls:")
+    (won, lost) = if line_after("  C  ", results).starts_with("TRUE") {
+      (["+120", "620"], ["-120", "380"])
+    } else {
+      (["-80", "420"], ["+80", "580"])
+    }
+
+    expect line_after("  {buyer} ", results).words().list() == won
+    expect line_after("  {seller} ", results).words().list() == lost
+    expect receive(seller) == ""
+  })
+}
+
+test "a game ends even if nobody does anything, and the table can play again" with scenarios {
+  set_time_limit(120s)
+  with_server(() => {
+    start_game(["ann", "bo"])
+    for round in [2, 3] {
+      _ = receive_until("ann", "Round {round} of 3: post")
+      for name in ["ann", "bo"] { _ = send(name, "") }  // or they'd be dropped as idle
+    }
+
+    expect receive_until("ann", "play again").contains("\nann and bo tie with 500 chips!\n")
+    expect send("cy", "join cy\nstart").contains("Round 1 of 3")
   })
 }

@@ -54,3 +54,8 @@ fn judge(paths: [List<Int>], lots: [Runner]) -> Order {
 fn place_in(ranking: [Runner], runner: Runner) -> Place {
   1 + (ranking.find(runner) else panic("every runner draws a lot"))
 }
+
+// Once only one runner is short of the line, every place is known.
+pub fn Race.is_decided_after(self, rolls: Int) -> Bool {
+  @paths.count(path => path.size > rolls) <= 1
+}

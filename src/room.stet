@@ -4,11 +4,14 @@ import ./bet { Seat }
 import ./command { Move, Name, Refused, Trade }
 import ./game { Game, Hunt }
 import ./market { Leg, Offer, Quote, Slot }
+import ./race { Race }
 import ./view
 
 const max_seats = 6
 const pricing_time = 4m
 const turn_time = 2m
+const picture_time = 2s
+const results_time = 8s
 
 pub type ClientId = Int
 
@@ -25,6 +28,7 @@ pub type Room {
   players: List<Player> = [],  // by seat
   game: Game? = none,
   deadline: MonotonicTime? = none,  // when the game moves on by itself
+  rolls_shown: Int = 0,             // of the race that's being run
   notices: List<Notice> = [],
 }
 
@@ -85,7 +89,8 @@ pub fn Room.advance(edit self) {
   match @running().phase {
     :pricing(_) => @begin_hunt()
     :hunting(hunt) => @pass(hunt.turns[0], "runs out of time") catch _ { panic("it's their turn") }
-    :racing(_) | :settled => @deadline = none
+    :racing(running_race) => @show_race(running_race)
+    :settled => @next_round()
   }
 }
 
@@ -107,7 +112,8 @@ fn Room.scene(self, seat: Seat) -> Text {
         + @time_left()
     }
     :hunting(_) => @board() + @slip(seat) + @turn_prompt(seat)
-    :racing(_) | :settled => view.round_heading(current, "the race")
+    :racing(_) => "The race is on.\n"
+    :settled => "The next round is about to start.\n"
   }
 }
 
@@ -186,8 +192,33 @@ fn Room.pass(edit self, seat: Seat, verb: Str) {
 }
 
 fn Room.begin_race(edit self) {
-  @deadline = none
-  @announce("No more bets.\n")
+  var rng = fresh_rng()
+  @running().run_race(edit rng)
+  @rolls_shown = 0
+  @allow(picture_time)
+  @announce(view.round_heading(@running(), "the race") + "No more bets. They're off!\n")
+}
+
+fn Room.show_race(edit self, race: Race) {
+  if race.is_decided_after(@rolls_shown) { return @settle(race) }
+  @rolls_shown += view.rolls_per_picture
+  @allow(picture_time)
+  @announce(view.track(race, @rolls_shown))
+}
+
+fn Room.settle(edit self, race: Race) {
+  before = @running().ledger.chips
+  @running().settle()
+  after = @running().ledger.chips
+  @announce(view.results(@running().cards, race.order) + view.standings(@names(), before, after))
+  if @running().is_over() { return @end_game(view.winners(@names(), after)) }
+  @allow(results_time)
+}
+
+fn Room.next_round(edit self) {
+  var rng = fresh_rng()
+  @running().next_round(edit rng)
+  @begin_pricing()
 }
 
 fn Room.board(self) -> Text {

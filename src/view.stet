@@ -5,6 +5,8 @@ import ./card { Card, hand_size }
 import ./game { Game, Placed, Refusal, Sheet, round_count }
 import ./ledger { bonus }
 import ./market { Leg, Market, Offer, Slot, max_spread }
+import ./order { Order, Runner }
+import ./race { Race, track_length }
 
 pub fn letter(slot: Slot) -> Str { ["A", "B", "C", "D", "E"][slot] }
 
@@ -100,6 +102,58 @@ pub fn verdict(market: Market, names: [Text], hunter: Seat, placed: Placed) -> T
   }
 
   "{names[hunter]} places a bundle:\n{legs(market, names, placed.legs)}{finding}\n"
+}
+
+pub const rolls_per_picture = 2
+
+// Draws the track after some number of rolls, with what each runner has rolled since the last one.
+pub fn track(race: Race, rolls: Int) -> Text {
+  "\nAfter {rolls} rolls:\n" + columns(Runner.all.map(runner => {
+    path = race.paths[Int(runner)]
+    shown = min(rolls, path.size)
+    square = path[shown - 1]
+    piece = runner.name[..1].upper_ascii()
+    if square >= track_length {
+      place = ["1st", "2nd", "3rd", "4th", "5th"][race.order.place(runner) - 1]
+      return [runner.name, "{"-".repeat(track_length)}|{piece}", place]
+    }
+
+    moves = List.filled_by(rolls_per_picture, i => {
+      at = shown - rolls_per_picture + i
+      move = path[at] - if at == 0 { 0 } else { path[at - 1] }
+      if move == 0 { "zz" } else { "+{move}" }
+    })
+
+    lane = "{"-".repeat(square)}{piece}{".".repeat(track_length - 1 - square)}|"
+    [runner.name, lane, moves.join(" ")]
+  }))
+}
+
+pub fn results(cards: [Card], order: Order) -> Text {
+  "\nThey finish: {order}.\n" + columns(List.filled_by(cards.size, slot => {
+    [letter(slot), if cards[slot].is_true(order) { "TRUE" } else { "false" }, "{cards[slot]}"]
+  }))
+}
+
+// What the settling did to everyone's chips, with the richest first.
+pub fn standings(names: [Text], before: [Int], after: [Int]) -> Text {
+  var rows: List<List<Text>> = [["", "bets", "chips"]]
+  for seat in List.filled_by(names.size, seat => seat).sorted_by(seat => -after[seat]) {
+    change = after[seat] - before[seat]
+    rows.push([names[seat], if change > 0 { "+{change}" } else { "{change}" }, "{after[seat]}"])
+  }
+
+  "\n" + columns(rows, [:left, :right, :right])
+}
+
+pub fn winners(names: [Text], chips: [Int]) -> Text {
+  most = chips.max() else panic("a game has players")
+  var best = List<Text>()
+  for seat, name in names {
+    if chips[seat] == most { best.push(name) }
+  }
+
+  "\n{best.join(" and ")} {if best.size == 1 { "wins" } else { "tie" }} with {most} chips!\n"
 }
 
 pub fn time_left(left: Duration) -> Text {

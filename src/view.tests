@@ -1,0 +1,37 @@
+const close_race = Race {
+  paths: [
+    [3, 6, 9, 12, 15, 18, 21],
+    [9, 18, 18, 21],
+    [6, 12, 18, 23],
+    [5, 10, 14, 19, 20],
+    [0, 0, 8, 8, 16, 24],
+  ],
+  order: Order { fox: 1, hare: 2, badger: 3, duck: 4, tortoise: 5 },
+}
+
+expect track(close_race, 2).contains("\n  duck      D...................|  zz zz\n")
+
+expect track(close_race, 4) == """
+
+  After 4 rolls:
+    tortoise  ------------T.......|   +3 +3
+    hare      --------------------|H  2nd
+    fox       --------------------|F  1st
+    badger    -------------------B|   +4 +5
+    duck      --------D...........|   +8 zz
+
+  """
+
+expect not close_race.is_decided_after(5) and close_race.is_decided_after(6)
+
+expect standings(["ann", "bo", "cy"], [500, 550, 500], [470, 550, 530]) == """
+
+         bets  chips
+    bo      0    550
+    cy    +30    530
+    ann   -30    470
+
+  """
+
+expect winners(["ann", "bo"], [400, 600]) == "\nbo wins with 600 chips!\n"
+expect winners(["ann", "bo", "cy"], [600, 300, 600]) == "\nann and cy tie with 600 chips!\n"
