@@ -248,3 +248,12 @@ test "a game ends even if nobody does anything, and the table can play again" wi
     expect send("cy", "join cy\nstart").contains("Round 1 of 3")
   })
 }
+
+test "a sure thing that was missed is shown once the betting is over" with scenarios {
+  with_server(() => {
+    lap = start_hunt([("ann", 50), ("bo", 10), ("cy", 90)])
+    for name in lap + [lap[2], lap[1]] { expect not send(name, "pass").contains("You left") }
+    seen = send(lap[0], "pass") + receive("ann")
+    expect seen.contains("You left a sure thing behind, worth at least ")
+  })
+}

@@ -2,6 +2,7 @@
 import random { Rng }
 import ./bet { Seat }
 import ./command { Move, Name, Refused, Trade }
+import ./finder
 import ./game { Game, Hunt }
 import ./market { Leg, Offer, Quote, Slot }
 import ./race { Race }
@@ -191,7 +192,17 @@ fn Room.pass(edit self, seat: Seat, verb: Str) {
   @begin_turn()
 }
 
+// Now that it's too late to use them, shows each person a sure thing that was still on offer.
+fn Room.reveal_missed(edit self) {
+  for seat in 0..@players.size {
+    if @players[seat].occupant is not :person(_) { continue }
+    find = finder.sure_thing(@hunt().market, @running().ledger, seat, max_legs: 3) else continue
+    @tell(seat, view.missed(@hunt().market, @names(), find))
+  }
+}
+
 fn Room.begin_race(edit self) {
+  @reveal_missed()
   var rng = fresh_rng()
   @running().run_race(edit rng)
   @rolls_shown = 0

@@ -2,6 +2,7 @@
 import unicode
 import ./bet { Seat, max_tickets }
 import ./card { Card, hand_size }
+import ./finder { Find }
 import ./game { Game, Placed, Refusal, Sheet, round_count }
 import ./ledger { bonus }
 import ./market { Leg, Market, Offer, Slot, max_spread }
@@ -102,6 +103,10 @@ pub fn verdict(market: Market, names: [Text], hunter: Seat, placed: Placed) -> T
   }
 
   "{names[hunter]} places a bundle:\n{legs(market, names, placed.legs)}{finding}\n"
+}
+
+pub fn missed(market: Market, names: [Text], find: Find) -> Text {
+  "You left a sure thing behind, worth at least {find.least_gain}:\n{legs(market, names, find.legs)}"
 }
 
 pub const rolls_per_picture = 2
