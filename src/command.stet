@@ -10,6 +10,7 @@ pub type Command = nothing | help | quit | join(name: Name, table_name: Name) | 
 // What a player can do at a table.
 pub type Move =
   | look
+  | robots(Int)
   | start
   | price(List<(Slot, Quote)>)
   | ready
@@ -40,6 +41,7 @@ pub fn parse(line: [u8]) -> Command fails Refused {
     ["join", ..] => fail Refused { reason: "Write: join NAME, or join NAME TABLE." }
     ["leave"] => :leave
     ["look"] => :play(:look)
+    ["robots", ..] => :play(:robots(parse_robot_count(words[1..])))
     ["start"] => :play(:start)
     ["price", ..] => :play(:price(parse_quotes(words[1..])))
     ["ready"] => :play(:ready)
@@ -55,6 +57,11 @@ pub fn parse(line: [u8]) -> Command fails Refused {
 fn parse_name(word: Str) -> Name fails Refused {
   Name.of(word)
     else fail Refused { reason: "A name is a letter and then up to 11 letters or digits." }
+}
+
+fn parse_robot_count(words: [Str]) -> Int fails Refused {
+  if words is [word] and word.parse_digits(10) is some(count) { return count }
+  fail Refused { reason: "Say how many robots you want: robots 2." }
 }
 
 fn parse_quotes(words: [Str]) -> List<(Slot, Quote)> fails Refused {

@@ -10,7 +10,9 @@ test "a name is short and plain" {
 }
 
 test "other lines are refused" {
-  expect parse(each("dance", "join", "join a b c", "quit now")) fails Refused { .. }
+  expect parse(
+    each("dance", "join", "join a b c", "quit now", "robots", "robots -1")
+  ) fails Refused { .. }
 }
 
 expect parse("price A 0 10 e 100 100")

@@ -257,3 +257,39 @@ test "a sure thing that was missed is shown once the betting is over" with scena
     expect seen.contains("You left a sure thing behind, worth at least ")
   })
 }
+
+test "robots fill free seats, under names that aren't taken" with scenarios {
+  with_server(() => {
+    expect send("a", "join bayes\nrobots 6").ends_with("! There's only room for 5 robots.\n")
+    expect send("a", "robots 5") == "At table main: bayes, aesop, pascal, ramsey, venn, zeno.\n"
+    expect send("a", "robots 1") == "At table main: bayes, aesop.\n"
+    expect send("a", "start\nrobots 0").ends_with("! The game has already started.\n")
+    expect send("a", "{prices(45, 55)}\nready").contains("the hunt")
+  })
+}
+
+test "a robot takes over from a player who leaves, until the game ends" with scenarios {
+  set_time_limit(120s)
+  with_server(() => {
+    start_game(["ann", "bo"])
+    _ = send("ann", "{prices(0, 0)}\nready")
+    _ = send("bo", "price a 71 77")
+    close("bo")
+    board = receive("ann")
+    expect board.starts_with("bo leaves the table. A robot plays on for them.\n")
+    expect line_after("  bo ", board).words().get(1) == "71/77"
+
+    expect receive_until("ann", "Round 2").contains("bo places a bundle")
+    expect receive_until("ann", "play again").contains("At table main: ann.\n")
+  })
+}
+
+test "a player who leaves on their turn doesn't hold up the table" with scenarios {
+  with_server(() => {
+    lap = start_hunt([("ann", 50), ("bo", 50)])
+    _ = send(lap[0], "buy 3 a {lap[1]}\nquit")
+    wait(3s)
+    seen = receive(lap[1])
+    expect seen.contains("Your turn.") and not seen.contains("buy 3")
+  })
+}

@@ -9,6 +9,7 @@ pub const welcome: Str = """
 
 pub const help: Str = """
   join NAME [TABLE]   sit down, at table main unless you name another
+  robots 2            set how many computer players sit at the table
   start               begin a game, with 2 to 6 at the table
   look                see the claims, the prices and the time that's left
   price A 30 40 ...   offer to buy tickets on claim A at 30, and sell them at 40

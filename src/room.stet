@@ -3,14 +3,16 @@ import random { Rng }
 import ./bet { Seat }
 import ./command { Move, Name, Refused, Trade }
 import ./finder
-import ./game { Game, Hunt }
+import ./game { Game, Hunt, Sheet }
 import ./market { Leg, Offer, Quote, Slot }
 import ./race { Race }
+import ./robot
 import ./view
 
 const max_seats = 6
 const pricing_time = 4m
 const turn_time = 2m
+const robot_time = 2s
 const picture_time = 2s
 const results_time = 8s
 
@@ -19,10 +21,13 @@ pub type ClientId = Int
 // Text to send to a client, in whole lines.
 pub data Notice { client: ClientId, text: Text }
 
-// Someone who leaves during a game keeps their seat until it ends, since their bets stand.
-type Occupant = person(ClientId) | departed
+// Someone who leaves during a game keeps their seat until it ends, since their bets stand. A
+// robot plays it for them.
+type Occupant = person(ClientId) | robot | departed
 
 data Player { name: Name, occupant: Occupant }
+
+fn Player.is_person(self) -> Bool { @occupant is :person(_) }
 
 pub type Room {
   name: Name,
@@ -35,7 +40,7 @@ pub type Room {
 
 pub fn Room.new(name: Name) -> Room { Room { name } }
 
-pub fn Room.is_deserted(self) -> Bool { not @players.any(player => player.occupant is :person(_)) }
+pub fn Room.is_deserted(self) -> Bool { not @players.any(player => player.is_person()) }
 
 // Returns what the changes since the last call have to tell the players, in order.
 pub fn Room.take_notices(edit self) -> List<Notice> { replace(edit @notices, []) }
@@ -56,20 +61,32 @@ pub fn Room.join(edit self, client: ClientId, name: Name) fails Refused {
 
 pub fn Room.leave(edit self, client: ClientId) {
   seat = @seat_of(client)
-  @announce("{@players[seat].name} leaves the table.\n")
-  if @game is none { @players.remove(seat) } else { @players[seat].occupant = :departed }
+  if @game is none {
+    @announce("{@players[seat].name} leaves the table.\n")
+    @players.remove(seat)
+    return
+  }
+
+  @announce("{@players[seat].name} leaves the table. A robot plays on for them.\n")
+  @players[seat].occupant = :departed
+  if @running().hunter() == seat { @allow(robot_time) }
+  if @running().phase is :pricing(_) {
+    @price_for_robots()
+    @begin_hunt_if_ready()
+  }
 }
 
 // If this fails, the caller has to discard the room's changes.
 pub fn Room.play(edit self, client: ClientId, move: Move) fails Refused {
   seat = @seat_of(client)
-  if @game is none and move is not (:look | :start) {
+  if @game is none and move is not (:look | :robots(_) | :start) {
     fail Refused { reason: "The game hasn't started. Type start." }
   }
 
   {
     match move {
       :look => @tell(seat, @scene(seat))
+      :robots(count) => @seat_robots(count)
       :start => @start()
       :price(quotes) => @post(seat, quotes)
       :ready => @declare_ready(seat)
@@ -89,7 +106,9 @@ pub fn Room.is_due(self, now: MonotonicTime) -> Bool { @deadline is some(time) a
 pub fn Room.advance(edit self) {
   match @running().phase {
     :pricing(_) => @begin_hunt()
-    :hunting(hunt) => @pass(hunt.turns[0], "runs out of time") catch _ { panic("it's their turn") }
+    :hunting(hunt) => @finish_turn(hunt.turns[0]) catch e {
+      panic("a forced move was refused: {e}")
+    }
     :racing(running_race) => @show_race(running_race)
     :settled => @next_round()
   }
@@ -118,9 +137,28 @@ fn Room.scene(self, seat: Seat) -> Text {
   }
 }
 
-fn Room.start(edit self) fails Refused {
+fn Room.check_not_started(self) fails Refused {
   if @game is not none { fail Refused { reason: "The game has already started." } }
-  if @players.size < 2 { fail Refused { reason: "You need a rival." } }
+}
+
+fn Room.seat_robots(edit self, count: Int) fails Refused {
+  @check_not_started()
+  free_seats = max_seats - @players.count(player => player.is_person())
+  if count > free_seats {
+    fail Refused { reason: "There's only room for {free_seats.with_noun("robot", "robots")}." }
+  }
+
+  @players.retain(player => player.is_person())
+  free_names = robot.names.filter(name => not @players.any(player => player.name == name))
+  for name in free_names[..count] { @players.push(Player { name, occupant: :robot }) }
+  @announce(@seating())
+}
+
+fn Room.start(edit self) fails Refused {
+  @check_not_started()
+  if @players.size < 2 {
+    fail Refused { reason: "You need a rival. Wait for one, or type robots 2." }
+  }
 
   var rng = fresh_rng()
   @game = Game(@players.size, edit rng)
@@ -129,20 +167,43 @@ fn Room.start(edit self) fails Refused {
 
 fn Room.begin_pricing(edit self) {
   @allow(pricing_time)
-  @show_scene()
+  @price_for_robots()
+  for seat in 0..@players.size { @tell(seat, @scene(seat)) }
+}
+
+// A robot keeps any prices that were posted by the person whose seat it took.
+fn Room.price_for_robots(edit self) {
+  var rng = fresh_rng()
+  for seat, sheet in copy @sheets() {
+    if @players[seat].is_person() or sheet.is_ready { continue }
+    edit current = @running()
+    {
+      for slot, posted in sheet.quotes {
+        if posted is none {
+          current.post(seat, slot, robot.quote(current.cards[slot], edit rng))
+        }
+      }
+
+      current.declare_ready(seat)
+    } catch e {
+      panic("a robot's prices were refused: {e}")
+    }
+  }
 }
 
 fn Room.post(edit self, seat: Seat, quotes: [(Slot, Quote)]) {
-  edit current = @running()
-  for (slot, quote) in quotes { current.post(seat, slot, quote) }
-  :pricing(sheets) = current.phase else panic("a price was just posted")
-  @tell(seat, view.sheet(current.cards, sheets[seat]))
+  for (slot, quote) in quotes { @running().post(seat, slot, quote) }
+  @tell(seat, view.sheet(@running().cards, @sheets()[seat]))
 }
 
 fn Room.declare_ready(edit self, seat: Seat) {
   @running().declare_ready(seat)
   @announce("{@players[seat].name} is ready.\n")
-  if @running().phase is :pricing(sheets) and sheets.all(sheet => sheet.is_ready) { @begin_hunt() }
+  @begin_hunt_if_ready()
+}
+
+fn Room.begin_hunt_if_ready(edit self) {
+  if @sheets().all(sheet => sheet.is_ready) { @begin_hunt() }
 }
 
 fn Room.begin_hunt(edit self) {
@@ -154,7 +215,7 @@ fn Room.begin_hunt(edit self) {
 
 fn Room.begin_turn(edit self) {
   hunter = @running().hunter() else return @begin_race()
-  @allow(turn_time)
+  @allow(if @players[hunter].is_person() { turn_time } else { robot_time })
   for seat in 0..@players.size {
     // The hunter has only just seen the board, unless a bundle has changed it.
     has_changed = seat == hunter and not @hunt().market.taken.is_empty()
@@ -164,8 +225,21 @@ fn Room.begin_turn(edit self) {
 
 fn Room.turn_prompt(self, seat: Seat) -> Text {
   hunter = @hunt().turns[0]
+  if not @players[hunter].is_person() { return "{@players[hunter].name} is hunting.\n" }
   if seat != hunter { return "{@players[hunter].name} is hunting. {@time_left()}" }
   view.hunting_hint(@players[(seat + 1) % @players.size].name) + @time_left()
+}
+
+// Ends a turn whose time is up, which is when a robot moves.
+fn Room.finish_turn(edit self, seat: Seat) {
+  if @players[seat].is_person() { return @pass(seat, "runs out of time") }
+
+  var rng = fresh_rng()
+  legs = robot.bundle(@hunt().market, @running().ledger, seat, edit rng)
+  if legs.is_empty() { return @pass(seat, "passes") }
+  @running().clear_slip(seat)
+  for leg in legs { @running().add_leg(seat, leg) }
+  @submit(seat)
 }
 
 fn Room.add_to_slip(edit self, seat: Seat, trade: Trade) {
@@ -195,7 +269,7 @@ fn Room.pass(edit self, seat: Seat, verb: Str) {
 // Now that it's too late to use them, shows each person a sure thing that was still on offer.
 fn Room.reveal_missed(edit self) {
   for seat in 0..@players.size {
-    if @players[seat].occupant is not :person(_) { continue }
+    if not @players[seat].is_person() { continue }
     find = finder.sure_thing(@hunt().market, @running().ledger, seat, max_legs: 3) else continue
     @tell(seat, view.missed(@hunt().market, @names(), find))
   }
@@ -239,6 +313,11 @@ fn Room.board(self) -> Text {
 
 fn Room.slip(self, seat: Seat) -> Text { view.slip(@hunt().market, @names(), @hunt().slips[seat]) }
 
+fn Room.sheets(self) -> [Sheet] {
+  :pricing(sheets) = @running().phase else panic("this is only called during the pricing")
+  sheets
+}
+
 fn Room.hunt(self) -> read Hunt {
   :hunting(hunt) = @running().phase else panic("this is only called during a hunt")
   hunt
@@ -270,8 +349,4 @@ fn Room.tell(edit self, seat: Seat, text: Str) {
 
 fn Room.announce(edit self, text: Str) {
   for seat in 0..@players.size { @tell(seat, text) }
-}
-
-fn Room.show_scene(edit self) {
-  for seat in 0..@players.size { @tell(seat, @scene(seat)) }
 }
