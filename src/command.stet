@@ -5,7 +5,14 @@ import ./market { Quote, Side, Slot, max_spread }
 // Everyone at a table sees a name, so it mustn't be able to pass for anything else.
 pub type Name = Text where is_name(it)
 
-pub type Command = nothing | help | quit | join(name: Name, table_name: Name) | leave | play(Move)
+pub type Command =
+  | nothing
+  | help
+  | rules
+  | quit
+  | join(name: Name, table_name: Name)
+  | leave
+  | play(Move)
 
 // What a player can do at a table.
 pub type Move =
@@ -35,6 +42,7 @@ pub fn parse(line: [u8]) -> Command fails Refused {
   match words {
     [] => :nothing
     ["help"] => :help
+    ["rules"] => :rules
     ["quit"] => :quit
     ["join", name] => :join(parse_name(name), "main")
     ["join", name, table_name] => :join(parse_name(name), parse_name(table_name))

@@ -18,15 +18,17 @@ fn receive(connection: Str) -> Text { write_bytes(connection, "", 200ms).bytes()
 test "players see who comes and goes at their own table" with scenarios {
   with_server(() => {
     expect receive("ann") == manual.welcome
-    expect send("ann", "join Ann") == "ann sits down. At table main: ann.\n"
-    expect send("cy", "join cy den").ends_with("At table den: cy.\n")
-    expect send("bo", "join bo").ends_with("bo sits down. At table main: ann, bo.\n")
+    expect send("ann", "join Ann") == "ann sits down. At table main: ann.\n{manual.lobby_hint}"
+    expect send("cy", "join cy den").ends_with("At table den: cy.\n{manual.lobby_hint}")
+    expect send("bo", "join bo")
+      .ends_with("bo sits down. At table main: ann, bo.\n{manual.lobby_hint}")
     expect receive("ann") == "bo sits down. At table main: ann, bo.\n"
 
     close("bo")
     expect receive("ann") == "bo leaves the table.\n"
     expect receive("cy") == ""
-    expect send("ann", "leave\njoin ann den").ends_with("At table den: cy, ann.\n")
+    expect send("ann", "leave\njoin ann den")
+      .ends_with("At table den: cy, ann.\n{manual.lobby_hint}")
   })
 }
 
@@ -37,6 +39,7 @@ test "a mistake is explained, and the connection stays open until quit" with sce
     expect send("ann", "join ann\njoin al")
       .ends_with("! You're already at a table. Type leave first.\n")
     expect send("ann", "help") == manual.help
+    expect send("ann", "rules").contains("\n  hare      0 0 0 3 7 9  often first")
 
     reply = write_bytes("ann", "quit\n", 1s)
     expect reply.bytes() == "Goodbye.\n" and reply.is_closed()

@@ -30,10 +30,13 @@ test "a runner moves by its own die, and stops once it's over the line" (seed: I
   }
 }
 
-test "any runner can win, and the fox wins more often than the tortoise" {
+test "any runner can win, and each has the form that the manual gives it" {
   var rng = random.new(1)
-  results = List.filled_by(500, _ => run(edit rng).order)
-  wins = Runner.all.map(runner => results.count(result => result.place(runner) == 1))
-  expect wins.all(count => count >= 10)
-  expect wins[Int(Runner.fox)] > wins[Int(Runner.tortoise)]
+  results = List.filled_by(1000, _ => run(edit rng).order)
+  firsts = Runner.all.map(runner => results.count(result => result.place(runner) == 1))
+  lasts = Runner.all.map(runner => results.count(result => result.place(runner) == 5))
+  expect firsts.all(count => count >= 20)
+  expect firsts[Int(Runner.tortoise)] < 100 and lasts[Int(Runner.tortoise)] < 150
+  expect 280 < firsts[Int(Runner.hare)] and 280 < firsts[Int(Runner.fox)] < 390
+  expect 280 < lasts[Int(Runner.duck)] < 400
 }

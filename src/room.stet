@@ -4,6 +4,7 @@ import ./bet { Seat }
 import ./command { Move, Name, Refused, Trade }
 import ./finder
 import ./game { Game, Hunt, Sheet }
+import ./manual
 import ./market { Leg, Offer, Quote, Slot }
 import ./race { Race }
 import ./robot
@@ -57,6 +58,7 @@ pub fn Room.join(edit self, client: ClientId, name: Name) fails Refused {
   if @names().has(name) { fail Refused { reason: "That name is taken at this table." } }
   @players.push(Player { name, occupant: :person(client) })
   @announce("{name} sits down. {@seating()}")
+  @tell(@players.size - 1, manual.lobby_hint)
 }
 
 pub fn Room.leave(edit self, client: ClientId) {
@@ -129,7 +131,7 @@ fn Room.scene(self, seat: Seat) -> Text {
       view.round_heading(current, "post your prices")
         + view.sheet(current.cards, sheets[seat])
         + view.pricing_hint
-        + @time_left()
+        + "You have {current.ledger.chips[seat]} chips. {@time_left()}"
     }
     :hunting(_) => @board() + @slip(seat) + @turn_prompt(seat)
     :racing(_) => "The race is on.\n"
@@ -162,6 +164,7 @@ fn Room.start(edit self) fails Refused {
 
   var rng = fresh_rng()
   @game = Game(@players.size, edit rng)
+  @announce("\n{manual.form_guide}")
   @begin_pricing()
 }
 

@@ -56,6 +56,7 @@ fn run(edit state: Hall, edit tx: Tx, client: ClientId, request: Command) {
   match request {
     :nothing | :quit => {}
     :help => state.tell(edit tx, client, manual.help)
+    :rules => state.tell(edit tx, client, manual.rules)
     :join(name, table_name) => state.join(edit tx, client, name, table_name)
     :leave => state.leave(edit tx, client)
     :play(move) => state.play(edit tx, client, move)
