@@ -4,7 +4,7 @@ import random { Rng }
 import ./bet { Bet, Seat, net_gain }
 import ./card { Card, hand_size }
 import ./ledger { Ledger, Shortfall }
-import ./market { Leg, Market, Quote, Slot, Unavailable }
+import ./market { Leg, Market, Quote, Slot, Unavailable, is_as_posted }
 import ./order { Order }
 import ./race { Race }
 
@@ -117,6 +117,22 @@ pub fn Game.submit(edit self, seat: Seat) -> Placed fails Refusal {
   claim if succeeds { (old self).hunter() == seat }
   claim if succeeds { @ledger.bets == old @ledger.bets + result.bets }
   claim if succeeds {
+    old @phase is :hunting(before)
+      and @phase is :hunting(after)
+      and result.legs == before.slips[seat]
+      and after.market.taken == before.market.taken + result.legs
+      and after.market.quotes == before.market.quotes
+      and after.market.cards == before.market.cards
+      and after.turns == before.turns[1..]
+  }
+
+  claim if succeeds and old @phase is :hunting(before) {
+    result.bets.size == result.legs.size and every at, leg in result.legs {
+      leg.offer.maker != seat and is_as_posted(before.market, seat, leg, result.bets[at])
+    }
+  }
+
+  claim if succeeds {
     result.is_sure_thing == every order: Order { net_gain(result.bets, seat, order) > 0 }
   }
 
@@ -157,6 +173,11 @@ pub fn Game.run_race(edit self, edit rng: Rng) {
 }
 
 pub fn Game.settle(edit self) {
+  claim @ledger.chips.sum() == (old @ledger).chips.sum()
+  claim old @phase is :racing(ended) and every seat, chips in @ledger.chips {
+    chips == (old @ledger).chips[seat] + net_gain((old @ledger).bets, seat, ended.order)
+  }
+
   :racing(finished) = @phase else panic("bets are settled after the race")
   @ledger.settle(finished.order)
   @phase = :settled

@@ -32,7 +32,9 @@ pub type Market {
   pub readonly taken: List<Leg> = [],
 }
   // No bookmaker is held to more tickets than a price is good for.
-  claim every offer: Offer { tickets_at(@taken, offer) <= max_tickets }
+  claim every offer: Offer {
+    @taken.sum(leg => if leg.offer == offer { leg.tickets } else { 0 }) <= max_tickets
+  }
 
 fn tickets_at(legs: [Leg], offer: Offer) -> Int {
   legs.sum(leg => if leg.offer == offer { leg.tickets } else { 0 })
@@ -49,13 +51,28 @@ pub fn Market.price(self, offer: Offer) -> Price {
   if offer.side is :buy { quote.ask } else { quote.bid }
 }
 
+// The bet is the one that the leg asks for, at the price that its bookmaker posted.
+pub spec fn is_as_posted(market: Market, hunter: Seat, leg: Leg, bet: Bet) -> Bool {
+  Offer { side, slot, maker } = leg.offer
+  quote = market.quotes.get(maker) else return false
+  market.cards.get(slot) == bet.card and bet.tickets == leg.tickets and match side {
+    :buy => bet.buyer == hunter and bet.seller == maker and bet.price == quote[slot].ask
+    :sell => bet.seller == hunter and bet.buyer == maker and bet.price == quote[slot].bid
+  }
+}
+
 pub fn Market.bet_for(self, hunter: Seat, leg: Leg) -> Bet {
+  claim is_as_posted(self, hunter, leg, result)
+
   Offer { side, slot, maker } = leg.offer
   (buyer, seller) = if side is :buy { (hunter, maker) } else { (maker, hunter) }
   Bet { card: @cards[slot], buyer, seller, price: @price(leg.offer), tickets: leg.tickets }
 }
 
 pub fn Market.bets_for(self, hunter: Seat, legs: [Leg]) -> List<Bet> {
+  claim result.size == legs.size
+  claim every at, leg in legs { is_as_posted(self, hunter, leg, result[at]) }
+
   legs.map(leg => @bet_for(hunter, leg))
 }
 
