@@ -296,3 +296,17 @@ test "a player who leaves on their turn doesn't hold up the table" with scenario
     expect seen.contains("Your turn.") and not seen.contains("buy 3")
   })
 }
+
+test "a client that stops reading is dropped, and the table carries on" with scenarios {
+  set_time_limit(120s)
+  with_server(() => {
+    _ = send("deaf", "join deaf")
+    _ = send("ann", "join ann")
+    var seen = Text()
+    for _ in 0..30 { seen.add(send("ann", "robots 4\n".repeat(100))) }
+    expect seen.count("At table main: ") == 3000
+
+    wait(3m)
+    expect (seen + receive("ann")).contains("deaf leaves the table.\n")
+  })
+}

@@ -1,36 +1,148 @@
 #!/usr/bin/env python3
-"""Plays on the built server over real sockets."""
+"""Plays at 40 full tables of the built server at once, over real sockets.
+
+A model that knows only the rules, and reads the claims from their English, predicts the answer to
+each bundle and everyone's chips after the race. The argument is how many rounds to play, 1 to 3.
+"""
 import asyncio
+import collections
+import itertools
 import os
+import random
+import re
+import sys
 
 PORT = int(os.environ["PORT"])
+ROUNDS = int(sys.argv[1]) if len(sys.argv) > 1 else 1
+ORDERS = list(itertools.permutations(["tortoise", "hare", "fox", "badger", "duck"]))
+NAMES = [f"p{seat}" for seat in range(6)]
+LETTERS = "ABCDE"
+answers = collections.Counter()
+
+
+def is_true(claim, order):
+    match claim.split():
+        case [a, "wins"]:
+            return order[0] == a
+        case [a, "or", b, "wins"]:
+            return order[0] in (a, b)
+        case [a, "is", "in", "the", "top", count]:
+            return a in order[: {"two": 2, "three": 3}[count]]
+        case [a, "comes", "last"]:
+            return order[-1] == a
+        case [a, "beats", *others]:
+            return all(b in order[order.index(a) + 1 :] for b in others[::2])
+    raise AssertionError(f"an unknown claim: {claim}")
 
 
 class Client:
     @classmethod
     async def join(cls, name, table):
         self = cls()
-        self.name = name
         self.reader, self.writer = await asyncio.open_connection("127.0.0.1", PORT)
         self.send(f"join {name} {table}")
-        await self.read_until(f"{name} sits down")
+        await self.find("sits down")
         return self
 
     def send(self, line):
         self.writer.write(line.encode() + b"\r\n")
 
-    async def read_until(self, text):
-        """Returns the next line that has the text."""
+    async def find(self, pattern):
+        """Skips to the next line that matches."""
         while True:
             line = (await self.reader.readline()).decode()
-            assert line, f"{self.name} was disconnected while waiting for {text!r}"
-            if text in line:
-                return line
+            assert line, f"disconnected while waiting for {pattern!r}"
+            if found := re.search(pattern, line):
+                return found
 
 
-async def fill_table(table):
-    clients = [await Client.join(f"p{seat}", table) for seat in range(6)]
-    await clients[0].read_until("p0, p1, p2, p3, p4, p5")
+class Round:
+    def __init__(self, clients, chips, rng):
+        self.clients, self.chips, self.rng = clients, chips, rng
+        self.claims, self.prices = {}, {}
+        self.left = collections.defaultdict(lambda: 3)
+        self.gains = {name: [0] * len(ORDERS) for name in NAMES}
+
+    async def post_prices(self):
+        for name, client in self.clients.items():
+            await client.find("post your prices")
+            for letter in LETTERS:
+                self.claims[letter] = (await client.find(rf"^  {letter}  (.*?) +\?"))[1]
+                bid = self.rng.randint(0, 90)
+                ask = bid + self.rng.randint(0, 10)
+                self.prices["sell", letter, name], self.prices["buy", letter, name] = bid, ask
+                client.send(f"price {letter} {bid} {ask}")
+            client.send("ready")
+
+    def choose_bundle(self, hunter):
+        offers = [offer for offer in self.prices if offer[2] != hunter and self.left[offer]]
+        letter = self.rng.choice(LETTERS)
+        buys, sells = ([o for o in offers if o[:2] == (side, letter)] for side in ("buy", "sell"))
+        if buys and sells and self.rng.random() < 0.3:
+            return {min(buys, key=self.prices.get): 1, max(sells, key=self.prices.get): 1}
+        size = min(self.rng.choice([1, 3, 10, 50]), len(offers))  # 50 is the largest there is
+        return {o: self.rng.randint(1, self.left[o]) for o in self.rng.sample(offers, size)}
+
+    def gains_with(self, hunter, bundle):
+        gains = {name: list(row) for name, row in self.gains.items()}
+        for (side, letter, maker), tickets in bundle.items():
+            buyer, seller = (hunter, maker) if side == "buy" else (maker, hunter)
+            for at, order in enumerate(ORDERS):
+                worth = 100 * is_true(self.claims[letter], order)
+                gains[buyer][at] += tickets * (worth - self.prices[side, letter, maker])
+                gains[seller][at] -= tickets * (worth - self.prices[side, letter, maker])
+        return gains
+
+    async def take_turn(self, hunter):
+        client, bundle = self.clients[hunter], self.choose_bundle(hunter)
+        await client.find("Your turn")
+        for (side, letter, maker), tickets in bundle.items():
+            client.send(f"{side} {tickets} {letter} {maker}")
+        client.send("submit")
+        answer = (await client.find("^(A SURE THING|A gamble|! .*)"))[1]
+
+        if not bundle:  # The rivals' tickets have all gone.
+            assert answer.startswith("! Your slip is empty"), answer
+            client.send("pass")
+            return
+
+        gains = self.gains_with(hunter, bundle)
+        in_debt = [name for name in NAMES if self.chips[name] + min(gains[name]) < 0]
+        if in_debt:
+            assert any(answer.startswith(f"! {name} couldn't pay") for name in in_debt), answer
+            answers["refused"] += 1
+            client.send("clear\r\npass")
+            return
+
+        is_sure = all(new > old for new, old in zip(gains[hunter], self.gains[hunter]))
+        assert answer == ("A SURE THING" if is_sure else "A gamble"), (answer, bundle)
+        answers[answer] += 1
+        self.chips[hunter] += 50 * is_sure
+        self.gains = gains
+        for offer, tickets in bundle.items():
+            self.left[offer] -= tickets
+
+    async def play(self):
+        await self.post_prices()
+        watcher = self.clients[NAMES[0]]
+        for hunter in (await watcher.find(r"Turns: (.*)\."))[1].split(", "):
+            await self.take_turn(hunter)
+
+        order = tuple((await watcher.find(r"They finish: (.*)\."))[1].split(", "))
+        total = sum(self.chips.values())
+        for _ in NAMES:
+            name, chips = (await watcher.find(r"^  (p\d) +\S+ +(\S+)$")).groups()
+            assert int(chips) == self.chips[name] + self.gains[name][ORDERS.index(order)] >= 0
+            self.chips[name] = int(chips)
+        assert sum(self.chips.values()) == total
+
+
+async def play_table(number):
+    clients = {name: await Client.join(name, f"t{number}") for name in NAMES}
+    clients[NAMES[0]].send("start")
+    chips, rng = dict.fromkeys(NAMES, 500), random.Random(number)
+    for _ in range(ROUNDS):
+        await Round(clients, chips, rng).play()
 
 
 async def main():
@@ -39,11 +151,13 @@ async def main():
     )
     try:
         assert b"listening" in await server.stdout.readline()
-        await asyncio.wait_for(asyncio.gather(*(fill_table(f"t{i}") for i in range(40))), 120)
+        await asyncio.wait_for(asyncio.gather(*map(play_table, range(40))), 120 * ROUNDS)
     finally:
         server.terminate()
         code = await server.wait()
     assert code == 0, f"the server exited with {code}"
+    assert len(answers) == 3, f"some kind of answer was never tried: {answers}"
+    print(dict(answers))
 
 
 asyncio.run(main())
