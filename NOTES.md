@@ -19,4 +19,29 @@
    posted, for no more tickets than they have left.
 5. Nobody sees my prices until everyone's are final, and the dice aren't rolled until the betting
    is over.
-6. A player who goes quiet or leaves can't hold up the table, or get out of a bet.
+6. A player who goes quiet or leaves can't hold up the table beyond its time limits, or get out of
+   a bet.
+
+## Other rules
+The `rules` and `help` pages (src/manual.stet) give the stakes, the dice and the commands.
+- No chips move until the race is settled, apart from a bonus, which is paid at once and can cover
+  later bets.
+- A bundle is judged by itself, without its owner's earlier bets. The bonus is 50 whatever its size.
+- Prices are whole chips from 0 to 100, and can be changed until `ready`.
+- Pricing lasts 4 minutes. A claim that's still unpriced is then posted at 45 and 55.
+- The poorest player hunts first, with ties by lot, and the second lap of turns is in reverse.
+- A turn lasts 2 minutes, and is then passed. A refused bundle doesn't end it.
+- A slip is private, can be filled while others hunt, and reserves no tickets. It's kept after a
+  pass, until the round ends.
+- A price's three tickets are shared by all rivals, first come, first served.
+- When the betting ends, each person is shown the best sure thing of up to three single tickets
+  that was still open to them, if there's one at the best prices.
+- A player with no chips stays in, and can be on either side of bets that can't put them in debt.
+- Players who end with the same chips share the win. The next game starts everyone afresh.
+- Anyone at a table may set its robots or start its game. Nobody can join during a game.
+- If someone leaves or is disconnected during a game, a robot plays their seat to the end, and they
+  can't take it back. A table closes when its last person leaves.
+- Commands and names ignore case. A name is a letter and then up to 11 letters or digits.
+- A refused line is answered with `!` and the reason, and changes nothing.
+- A connection is closed after a line of over 512 bytes, after 30 silent minutes, or once 64 KB is
+  waiting for it to read.
