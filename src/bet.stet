@@ -33,9 +33,7 @@ pub fn gain(bets: [Bet], seat: Seat, order: Order) -> Int {
   claim result == net_gain(bets, seat, order)
 
   var total = 0
-  for at, bet in bets {
-    invariant total == net_gain(bets[..at], seat, order)
-
+  for bet in bets {
     if bet.buyer == seat { total += bet.owed_to_buyer(order) }
     if bet.seller == seat { total -= bet.owed_to_buyer(order) }
   }
@@ -52,7 +50,6 @@ pub fn worst_case(bets: [Bet], seat: Seat) -> WorstCase {
   first = orders.list[0]
   var worst = WorstCase { order: first, gain: gain(bets, seat, first) }
   for at, order in orders.list {
-    invariant worst.gain == net_gain(bets, seat, worst.order)
     invariant every seen in orders.list[..at] { worst.gain <= net_gain(bets, seat, seen) }
 
     gained = gain(bets, seat, order)

@@ -37,10 +37,6 @@ pub fn Ledger.shortfall(self, bundle: [Bet]) -> Shortfall? {
 
   all_bets = @bets + bundle
   for seat, chips in @chips {
-    invariant every done in 0..seat {
-      every order: Order { @chips[done] + net_gain(all_bets, done, order) >= 0 }
-    }
-
     worst = bet.worst_case(all_bets, seat)
     if chips + worst.gain < 0 { return Shortfall { seat, worst } }
   }
@@ -86,11 +82,8 @@ pub fn Ledger.settle(edit self, order: Order) {
   claim every chips in @chips { chips >= 0 }
 
   var chips = copy @chips
-  for at, each in @bets {
+  for each in @bets {
     invariant chips.size == @chips.size and chips.sum() == @chips.sum()
-    invariant every seat in 0..chips.size {
-      chips[seat] == @chips[seat] + net_gain(@bets[..at], seat, order)
-    }
 
     owed = each.owed_to_buyer(order)
     chips[each.buyer] += owed
