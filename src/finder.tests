@@ -1,4 +1,3 @@
-import arrays
 import ./bet { Bet, Price }
 import ./card { Card }
 import ./market { Quote }
@@ -12,7 +11,7 @@ const cards: List<Card> = [
 ]
 
 fn market_of(prices: [[Price; 5]]) -> Market {
-  Market(cards, prices.map(row => arrays.map(row, price => Quote { bid: price, ask: price })))
+  Market(cards, prices.map(row => row.map(price => Quote { bid: price, ask: price })))
 }
 
 fn one(side: Side, slot: Int, maker: Seat) -> Leg {

@@ -1,5 +1,4 @@
 // The course of a game. Each round goes from pricing to hunting to the race, and is then settled.
-import arrays
 import random { Rng }
 import ./bet { Bet, Seat, net_gain }
 import ./card { Card, hand_size }
@@ -75,7 +74,7 @@ fn Game.open_sheet(edit self, seat: Seat) -> edit Sheet fails Refusal {
 // Everyone gets two turns. The poorest goes first, and the second lap is in the opposite order.
 pub fn Game.open_market(edit self, edit rng: Rng) {
   :pricing(sheets) = @phase else panic("a market opens after the pricing")
-  quotes = sheets.map(sheet => arrays.map(sheet.quotes, quote => quote else coin_toss))
+  quotes = sheets.map(sheet => sheet.quotes.map(quote => quote else coin_toss))
 
   var lap = List.filled_by(sheets.size, seat => Seat(seat))
   rng.shuffle(edit lap)

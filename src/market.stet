@@ -28,7 +28,7 @@ pub type Unavailable = own_price | too_few_left(Offer, Int)
 
 pub type Market {
   pub readonly cards: List<Card>,
-  pub readonly quotes: List<[Quote; hand_size]>,  // by seat
+  pub readonly quotes: List<List<Quote>>,  // by seat, and then by slot
   pub readonly taken: List<Leg> = [],
 }
   // No bookmaker is held to more tickets than a price is good for.
@@ -40,7 +40,7 @@ fn tickets_at(legs: [Leg], offer: Offer) -> Int {
   legs.sum(leg => if leg.offer == offer { leg.tickets } else { 0 })
 }
 
-pub fn Market.new(take cards: List<Card>, take quotes: List<[Quote; hand_size]>) -> Market {
+pub fn Market.new(take cards: List<Card>, take quotes: List<List<Quote>>) -> Market {
   Market { cards, quotes }
 }
 
@@ -54,10 +54,11 @@ pub fn Market.price(self, offer: Offer) -> Price {
 // The bet is the one that the leg asks for, at the price that its bookmaker posted.
 pub spec fn is_as_posted(market: Market, hunter: Seat, leg: Leg, bet: Bet) -> Bool {
   Offer { side, slot, maker } = leg.offer
-  quote = market.quotes.get(maker) else return false
+  sheet = market.quotes.get(maker) else return false
+  quote = sheet.get(slot) else return false
   market.cards.get(slot) == bet.card and bet.tickets == leg.tickets and match side {
-    :buy => bet.buyer == hunter and bet.seller == maker and bet.price == quote[slot].ask
-    :sell => bet.seller == hunter and bet.buyer == maker and bet.price == quote[slot].bid
+    :buy => bet.buyer == hunter and bet.seller == maker and bet.price == quote.ask
+    :sell => bet.seller == hunter and bet.buyer == maker and bet.price == quote.bid
   }
 }
 

@@ -1,5 +1,3 @@
-import arrays
-
 const cards: List<Card> = [
   :wins(:fox),
   :wins(:hare),
@@ -10,7 +8,7 @@ const cards: List<Card> = [
 
 // Each seat bids 10 more than the one before it, and each slot 1 more.
 fn three_bookmakers() -> Market {
-  Market(cards, List.filled_by(3, seat => arrays.map([0, 1, 2, 3, 4], slot => {
+  Market(cards, List.filled_by(3, seat => [0, 1, 2, 3, 4].map(slot => {
     Quote { bid: 10 * seat + slot, ask: 10 * seat + slot + 5 }
   })))
 }

@@ -40,8 +40,10 @@ test "robots only make legal moves, and only bonuses add chips" (seed: Int, seat
 
 test "a robot gambles on a bad price, unless someone couldn't pay" {
   var rng = random.new(1), books = Ledger(2)
-  dear =
-    Market(List.filled(5, Card.wins(:tortoise)), List.filled(2, [Quote { bid: 60, ask: 70 }; 5]))
+  dear = Market(
+    List.filled(5, Card.wins(:tortoise)),
+    List.filled(2, List.filled(5, Quote { bid: 60, ask: 70 })),
+  )
   sale = Leg { offer: Offer { side: :sell, slot: 0, maker: 1 }, tickets: 1 }
   expect bundle(dear, books, 0, edit rng).map(leg => leg.offer.side) == [:sell]
 
