@@ -310,3 +310,21 @@ test "a client that stops reading is dropped, and the table carries on" with sce
     expect (seen + receive("ann")).contains("deaf leaves the table.\n")
   })
 }
+
+test "look and mistimed moves are answered in every phase" with scenarios {
+  with_server(() => {
+    expect send("cy", "join cy den\nlook").ends_with("robots 2.\nAt table den: cy.\n")
+    lap = start_hunt([("ann", 50), ("bo", 50)])
+    expect send("ann", "price a 1 2") == "! It isn't time to post prices.\n"
+    _ = send(lap[0], "buy 3 a {lap[1]}\nsubmit")
+    _ = receive(lap[1])
+    expect line_after("  {lap[1]} ", send(lap[1], "look")).words().get(1) == "50/-"
+
+    _ = send(lap[1], "pass\npass")
+    _ = send(lap[0], "pass")
+    expect send(lap[0], "look\nclear\npass")
+      == "The race is on.\n! It isn't time to bet.\n! It isn't time to bet.\n"
+    _ = receive_until(lap[0], "They finish")
+    expect send(lap[0], "look") == "The next round is about to start.\n"
+  })
+}
