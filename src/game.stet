@@ -2,8 +2,8 @@
 import random { Rng }
 import ./bet { Bet, Seat, net_gain }
 import ./card { Card, hand_size }
-import ./ledger { Ledger, Shortfall }
-import ./market { Leg, Market, Quote, Slot, Unavailable, is_as_posted }
+import ./ledger { Ledger, Shortfall, can_all_pay }
+import ./market { Leg, Market, Quote, Slot, Unavailable, is_as_posted, is_on_offer }
 import ./order { Order }
 import ./race { Race }
 
@@ -112,6 +112,17 @@ pub fn Game.clear_slip(edit self, seat: Seat) fails Refusal {
 
 // Places the bundle on a player's slip, which ends their turn.
 pub fn Game.submit(edit self, seat: Seat) -> Placed fails Refusal {
+  // There's no other reason to refuse a bundle.
+  claim succeeds
+    == (old @phase is :hunting(before)
+      and before.turns.first() == seat
+      and not before.slips[seat].is_empty()
+      and is_on_offer(before.market, seat, before.slips[seat])
+      and can_all_pay(
+        old @ledger.chips,
+        old @ledger.bets + before.market.bets_for(seat, before.slips[seat]),
+      ))
+
   claim if fails { self == old self }
   claim if succeeds { (old self).hunter() == seat }
   claim if succeeds { @ledger.bets == old @ledger.bets + result.bets }
@@ -133,6 +144,15 @@ pub fn Game.submit(edit self, seat: Seat) -> Placed fails Refusal {
 
   claim if succeeds {
     result.is_sure_thing == every order: Order { net_gain(result.bets, seat, order) > 0 }
+  }
+
+  // The only chips that move are the 50 that the hunter earns for a sure thing.
+  claim @ledger.chips.size == (old @ledger).chips.size
+  claim if succeeds {
+    every each, chips in @ledger.chips {
+      chips
+        == (old @ledger).chips[each] + if each == seat and result.is_sure_thing { 50 } else { 0 }
+    }
   }
 
   @check_turn(seat)

@@ -77,8 +77,20 @@ pub fn Market.bets_for(self, hunter: Seat, legs: [Leg]) -> List<Bet> {
   legs.map(leg => @bet_for(hunter, leg))
 }
 
+// The legs are all at rivals' prices, and together they take no price past its three tickets.
+pub spec fn is_on_offer(market: Market, hunter: Seat, legs: [Leg]) -> Bool {
+  every leg in legs {
+    leg.offer.maker != hunter
+      and (market.taken + legs).sum(each => {
+        if each.offer == leg.offer { each.tickets } else { 0 }
+      }) <= 3
+  }
+}
+
 // Says why a hunter can't have these legs, if they can't.
 pub fn Market.obstacle(self, hunter: Seat, legs: [Leg]) -> Unavailable? {
+  claim (result is none) == is_on_offer(self, hunter, legs)
+
   if legs.any(leg => leg.offer.maker == hunter) { return :own_price }
   short = try legs.first_where(leg => tickets_at(legs, leg.offer) > @tickets_left(leg.offer))
   :too_few_left(short.offer, @tickets_left(short.offer))
@@ -86,6 +98,7 @@ pub fn Market.obstacle(self, hunter: Seat, legs: [Leg]) -> Unavailable? {
 
 // Uses up the legs' tickets, or else none of them.
 pub fn Market.fill(edit self, hunter: Seat, legs: [Leg]) fails Unavailable {
+  claim succeeds == is_on_offer(old self, hunter, legs)
   claim if fails { self == old self }
   claim if succeeds { self == Market { ..old self, taken: old @taken + legs } }
   claim if succeeds {
