@@ -29,6 +29,43 @@ pub type Game {
   pub readonly cards: List<Card>,
   pub readonly phase: Phase,
 }
+  // A bet only stands from its hunt to its race, so none is left over for another round.
+  claim if @phase is :pricing(_) | :settled { @ledger.bets.is_empty() }
+  // Bets are placed on the cards that were priced, and that the results are read from.
+  claim if @phase is :hunting(hunt) { hunt.market.cards == @cards }
+  // Only placing a bundle and settling can move a chip or touch a bet. Those two say exactly how.
+  claim every method except [submit, settle] { @ledger == old @ledger }
+  claim every method except [next_round] { @round == old @round and @cards == old @cards }
+  // A game never skips a stage or goes back to one, so a race can't be rerun or left unsettled.
+  claim every method {
+    @stage() == (old self).stage() or follows((old self).stage(), @stage())
+  }
+
+// Each stage has a time limit of its own. A turn is told from the others by how many are left.
+pub type Stage =
+  | pricing(round: Int)
+  | turn(round: Int, left: Int)
+  | racing(round: Int)
+  | settled(round: Int)
+
+pub spec fn Game.stage(self) -> Stage {
+  match @phase {
+    :pricing(_) => :pricing(@round)
+    :hunting(hunt) => :turn(@round, hunt.turns.size)
+    :racing(_) => :racing(@round)
+    :settled => :settled(@round)
+  }
+}
+
+spec fn follows(before: Stage, after: Stage) -> Bool {
+  match before {
+    :pricing(round) => after is :turn(same, _) and same == round
+    :turn(round, 0) => after == :racing(round)
+    :turn(round, left) => after is :turn(same, fewer) and same == round and fewer == left - 1
+    :racing(round) => after == :settled(round)
+    :settled(round) => round < 3 and after is :pricing(next) and next == round + 1
+  }
+}
 
 pub type Refusal =
   | not_pricing
@@ -44,6 +81,9 @@ pub type Refusal =
 pub data Placed { legs: List<Leg>, bets: List<Bet>, is_sure_thing: Bool }
 
 pub fn Game.new(seat_count: Size, edit rng: Rng) -> Game {
+  claim result.ledger.chips.size == seat_count and result.ledger.chips.all(chips => chips == 500)
+  claim result.stage() == :pricing(1)
+
   Game {
     ledger: Ledger(seat_count),
     round: 1,
@@ -55,18 +95,18 @@ pub fn Game.new(seat_count: Size, edit rng: Rng) -> Game {
 fn blank_sheets(seat_count: Size) -> Phase { :pricing(List.filled(seat_count, Sheet {})) }
 
 pub fn Game.post(edit self, seat: Seat, slot: Slot, quote: Quote) fails Refusal {
-  @open_sheet(seat).quotes[slot] = quote
+  @phase.open_sheet(seat).quotes[slot] = quote
 }
 
 // Makes a player's prices final.
 pub fn Game.declare_ready(edit self, seat: Seat) fails Refusal {
-  edit sheet = @open_sheet(seat)
+  edit sheet = @phase.open_sheet(seat)
   if sheet.quotes.find_where(quote => quote is none) is some(slot) { fail Refusal.unpriced(slot) }
   sheet.is_ready = true
 }
 
-fn Game.open_sheet(edit self, seat: Seat) -> edit Sheet fails Refusal {
-  :pricing(sheets) = edit @phase else fail Refusal.not_pricing
+fn Phase.open_sheet(edit self, seat: Seat) -> edit Sheet fails Refusal {
+  :pricing(sheets) = edit self else fail Refusal.not_pricing
   if sheets[seat].is_ready { fail Refusal.already_ready }
   sheets[seat]
 }
@@ -192,6 +232,7 @@ pub fn Game.run_race(edit self, edit rng: Rng) {
 }
 
 pub fn Game.settle(edit self) {
+  claim @phase is :settled and @ledger.chips.size == (old @ledger).chips.size
   claim @ledger.chips.sum() == (old @ledger).chips.sum()
   claim old @phase is :racing(ended) and every seat, chips in @ledger.chips {
     chips == (old @ledger).chips[seat] + net_gain((old @ledger).bets, seat, ended.order)
