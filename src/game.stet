@@ -3,7 +3,9 @@ import random { Rng }
 import ./bet { Bet, Seat, net_gain }
 import ./card { Card, hand_size }
 import ./ledger { Ledger, Shortfall, can_all_pay }
-import ./market { Leg, Market, Quote, Slot, Unavailable, is_as_posted, is_on_offer }
+import ./market {
+  Leg, Market, Offer, Quote, Slot, Unavailable, is_as_posted, is_on_offer, tickets_asked,
+}
 import ./order { Order }
 import ./race { Race }
 
@@ -95,14 +97,43 @@ pub fn Game.new(seat_count: Size, edit rng: Rng) -> Game {
 fn blank_sheets(seat_count: Size) -> Phase { :pricing(List.filled(seat_count, Sheet {})) }
 
 pub fn Game.post(edit self, seat: Seat, slot: Slot, quote: Quote) fails Refusal {
+  claim succeeds == (old @phase is :pricing(before) and not before[seat].is_ready)
+  claim if fails { self == old self }
+  claim if succeeds {
+    old @phase is :pricing(before)
+      and @phase is :pricing(after)
+      and is_same_apart_from(seat, before, after)
+      and not after[seat].is_ready
+      and every each in 0..hand_size {
+        after[seat].quotes[each]
+          == if each == slot { some(quote) } else { before[seat].quotes[each] }
+      }
+  }
+
   @phase.open_sheet(seat).quotes[slot] = quote
 }
 
 // Makes a player's prices final.
 pub fn Game.declare_ready(edit self, seat: Seat) fails Refusal {
+  claim succeeds
+    == (old @phase is :pricing(before)
+      and not before[seat].is_ready
+      and before[seat].quotes.all(quote => quote is not none))
+
+  claim if fails { self == old self }
+  claim if succeeds {
+    old @phase is :pricing(before)
+      and @phase == :pricing(before.with_item_at(seat, Sheet { ..before[seat], is_ready: true }))
+  }
+
   edit sheet = @phase.open_sheet(seat)
   if sheet.quotes.find_where(quote => quote is none) is some(slot) { fail Refusal.unpriced(slot) }
   sheet.is_ready = true
+}
+
+pub spec fn is_same_apart_from<T: Exact>(seat: Int, before: [T], after: [T]) -> Bool {
+  after.size == before.size
+    and every other in 0..before.size { other == seat or identical(after[other], before[other]) }
 }
 
 fn Phase.open_sheet(edit self, seat: Seat) -> edit Sheet fails Refusal {
@@ -113,6 +144,22 @@ fn Phase.open_sheet(edit self, seat: Seat) -> edit Sheet fails Refusal {
 
 // Everyone gets two turns. The poorest goes first, and the second lap is in the opposite order.
 pub fn Game.open_market(edit self, edit rng: Rng) {
+  // Each bookmaker's row of the board has their own prices, with all of the tickets still to go.
+  claim old @phase is :pricing(sheets)
+    and @phase is :hunting(hunt)
+    and hunt.market.taken.is_empty()
+    and hunt.market.quotes.size == sheets.size
+    and every seat, sheet in sheets {
+      every slot, posted in sheet.quotes {
+        hunt.market.quotes[seat].get(slot) == (posted else Quote { bid: 45, ask: 55 })
+      }
+    }
+
+  claim old @phase is :pricing(sheets)
+    and @phase is :hunting(hunt)
+    and hunt.turns.size == 2 * sheets.size
+    and hunt.slips.all(slip => slip.is_empty())
+
   :pricing(sheets) = @phase else panic("a market opens after the pricing")
   quotes = sheets.map(sheet => sheet.quotes.map(quote => quote else coin_toss))
 
@@ -132,6 +179,16 @@ pub fn Game.hunter(self) -> Seat? {
 
 // A player may assemble a bundle at any time in the hunt. It holds no tickets until it's accepted.
 pub fn Game.add_leg(edit self, seat: Seat, leg: Leg) fails Refusal {
+  claim succeeds
+    == (old @phase is :hunting(before)
+      and is_on_offer(before.market, seat, before.slips[seat] + [leg]))
+  claim if fails { self == old self } else { only_changes_slip(seat, old self, self) }
+  claim if succeeds and old @phase is :hunting(before) and @phase is :hunting(after) {
+    every offer: Offer {
+      tickets_asked(after.slips[seat], offer) == tickets_asked(before.slips[seat] + [leg], offer)
+    }
+  }
+
   :hunting(hunt) = edit @phase else fail Refusal.not_hunting
   edit slip = hunt.slips[seat]
   if hunt.market.obstacle(seat, slip + [leg]) is some(obstacle) {
@@ -146,8 +203,19 @@ pub fn Game.add_leg(edit self, seat: Seat, leg: Leg) fails Refusal {
 }
 
 pub fn Game.clear_slip(edit self, seat: Seat) fails Refusal {
+  claim succeeds == (@phase is :hunting(after) and after.slips[seat].is_empty())
+  claim if fails { self == old self } else { only_changes_slip(seat, old self, self) }
+
   :hunting(hunt) = edit @phase else fail Refusal.not_hunting
   hunt.slips[seat].clear()
+}
+
+spec fn only_changes_slip(seat: Int, was: Game, now: Game) -> Bool {
+  was.phase is :hunting(before)
+    and now.phase is :hunting(after)
+    and after.market == before.market
+    and after.turns == before.turns
+    and is_same_apart_from(seat, before.slips, after.slips)
 }
 
 // Places the bundle on a player's slip, which ends their turn.
@@ -174,6 +242,7 @@ pub fn Game.submit(edit self, seat: Seat) -> Placed fails Refusal {
       and after.market.quotes == before.market.quotes
       and after.market.cards == before.market.cards
       and after.turns == before.turns[1..]
+      and after.slips == before.slips.with_item_at(seat, [])
   }
 
   claim if succeeds and old @phase is :hunting(before) {
@@ -215,6 +284,16 @@ pub fn Game.submit(edit self, seat: Seat) -> Placed fails Refusal {
 }
 
 pub fn Game.pass(edit self, seat: Seat) fails Refusal {
+  claim succeeds == (old @phase is :hunting(before) and before.turns.first() == seat)
+  claim if fails { self == old self }
+  claim if succeeds {
+    old @phase is :hunting(before)
+      and @phase is :hunting(after)
+      and after.market == before.market
+      and after.slips == before.slips
+      and after.turns == before.turns[1..]
+  }
+
   @check_turn(seat)
   :hunting(hunt) = edit @phase else panic("there are only turns in a hunt")
   _ = hunt.turns.remove(0)

@@ -80,11 +80,12 @@ pub fn Market.bets_for(self, hunter: Seat, legs: [Leg]) -> List<Bet> {
 // The legs are all at rivals' prices, and together they take no price past its three tickets.
 pub spec fn is_on_offer(market: Market, hunter: Seat, legs: [Leg]) -> Bool {
   every leg in legs {
-    leg.offer.maker != hunter
-      and (market.taken + legs).sum(each => {
-        if each.offer == leg.offer { each.tickets } else { 0 }
-      }) <= 3
+    leg.offer.maker != hunter and tickets_asked(market.taken + legs, leg.offer) <= 3
   }
+}
+
+pub spec fn tickets_asked(legs: [Leg], offer: Offer) -> Int {
+  legs.sum(leg => if leg.offer == offer { leg.tickets } else { 0 })
 }
 
 // Says why a hunter can't have these legs, if they can't.
