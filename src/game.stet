@@ -306,6 +306,8 @@ fn Game.check_turn(self, seat: Seat) fails Refusal {
 
 pub fn Game.run_race(edit self, edit rng: Rng) {
   require @phase is :hunting(hunt) and hunt.turns.is_empty()
+  claim before race.run(dice) { identical(dice, old rng) }
+  claim race.run.calls.size == 1 and last race.run returned run and @phase == :racing(run)
 
   @phase = :racing(race.run(edit rng))
 }

@@ -3,9 +3,16 @@ import cli
 import net
 import tasks
 import server/listener
+import ./game
 import ./hall { Shared }
+import ./room
 import ./talk
 import ./ticker
+
+// Each race's dice get a random seed of their own, which is drawn as that race begins.
+claim before game.Game.run_race(_, dice) inside room.Room.begin_race {
+  last room.fresh_rng returned fresh and identical(dice, fresh)
+}
 
 // Serves Odds on the Tortoise.
 data Options is cli.Cli {

@@ -329,7 +329,13 @@ fn Room.hunt(self) -> read Hunt {
 fn Room.running(self) -> edit Game { @game else panic("this is only called during a game") }
 
 // Each draw has a seed of its own, so nothing that players have seen tells them the next dice.
-fn fresh_rng() -> Rng { random.new(Random.below(Int.max_value())) }
+fn fresh_rng() -> Rng {
+  claim any Random.below(limit) returned seed {
+    limit >= 1 << 62 and identical(result, random.new(seed))
+  }
+
+  random.new(Random.below(Int.max_value()))
+}
 
 fn Room.allow(edit self, time: Duration) { @deadline = Clock.monotonic() + time }
 
