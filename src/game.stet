@@ -59,6 +59,15 @@ pub spec fn Game.stage(self) -> Stage {
   }
 }
 
+pub spec fn Stage.is_before(self, other: Stage) -> Bool {
+  match (self, other) {
+    (:pricing(round), :turn(same, _) | :racing(same)) => round == same
+    (:turn(round, left), :turn(same, fewer)) => round == same and fewer < left
+    (:turn(round, _), :racing(same)) => round == same
+    else => false
+  }
+}
+
 spec fn follows(before: Stage, after: Stage) -> Bool {
   match before {
     :pricing(round) => after is :turn(same, _) and same == round

@@ -124,6 +124,22 @@ test "the pricing ends after four minutes" with scenarios {
   })
 }
 
+test "a player who keeps typing can't hold up the pricing or the hunt" with scenarios {
+  with_server(() => {
+    start_game(["ann", "bo"])
+    wait(230s)
+    expect not send("ann", "look\n{prices(1, 2)}\nstart\nready").contains("the hunt")
+    wait(10s)
+    hunter = line_after("Turns: ", receive("bo")).cut(',').0
+    rival = if hunter == "ann" { "bo" } else { "ann" }
+
+    wait(110s)
+    expect not send(hunter, "buy a {rival}\nlook\nclear\nsubmit").contains("runs out of time")
+    wait(10s)
+    expect receive(hunter).starts_with("{hunter} runs out of time.\n")
+  })
+}
+
 // Starts a game in which each player prices every claim alike, and returns the order of the first
 // lap of turns.
 fn start_hunt(bookmakers: [(Str, Int)]) -> List<Text> {

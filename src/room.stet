@@ -38,6 +38,14 @@ pub type Room {
   rolls_shown: Int = 0,             // of the race that's being run
   notices: List<Notice> = [],
 }
+  // Nothing that a player does can buy time. Only a new stage of the game gets a later deadline.
+  claim every pub method except [advance, end_game] {
+    if old @game is some(before) and old @deadline is some(limit) {
+      @game is some(after)
+        and @deadline is some(deadline)
+        and (deadline <= limit or before.stage().is_before(after.stage()))
+    }
+  }
 
 pub fn Room.new(name: Name) -> Room { Room { name } }
 
@@ -71,7 +79,7 @@ pub fn Room.leave(edit self, client: ClientId) {
 
   @announce("{@players[seat].name} leaves the table. A robot plays on for them.\n")
   @players[seat].occupant = :departed
-  if @running().hunter() == seat { @allow(robot_time) }
+  if @running().hunter() == seat { @allow_at_most(robot_time) }
   if @running().phase is :pricing(_) {
     @price_for_robots()
     @begin_hunt_if_ready()
@@ -339,9 +347,13 @@ fn fresh_rng() -> Rng {
 
 fn Room.allow(edit self, time: Duration) { @deadline = Clock.monotonic() + time }
 
-fn Room.time_left(self) -> Text {
-  view.time_left((@deadline else panic("a game always has a deadline")) - Clock.monotonic())
+fn Room.allow_at_most(edit self, time: Duration) {
+  @deadline = min(@due_at(), Clock.monotonic() + time)
 }
+
+fn Room.due_at(self) -> MonotonicTime { @deadline else panic("a game always has a deadline") }
+
+fn Room.time_left(self) -> Text { view.time_left(@due_at() - Clock.monotonic()) }
 
 fn Room.names(self) -> List<Text> { @players.map(player => player.name) }
 
