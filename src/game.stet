@@ -59,11 +59,13 @@ pub spec fn Game.stage(self) -> Stage {
   }
 }
 
+// `other` comes later in the same round, or else begins a later one.
 pub spec fn Stage.is_before(self, other: Stage) -> Bool {
   match (self, other) {
     (:pricing(round), :turn(same, _) | :racing(same)) => round == same
     (:turn(round, left), :turn(same, fewer)) => round == same and fewer < left
-    (:turn(round, _), :racing(same)) => round == same
+    (:turn(round, _), :racing(same)) | (:racing(round), :settled(same)) => round == same
+    (:settled(round), :pricing(next)) => round < next
     else => false
   }
 }

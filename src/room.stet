@@ -70,6 +70,14 @@ pub fn Room.join(edit self, client: ClientId, name: Name) fails Refused {
 }
 
 pub fn Room.leave(edit self, client: ClientId) {
+  // Nobody gets out of a bet by leaving, and no other player moves into their seat.
+  claim if old @game is some(before) { @game is some(after) and after.ledger == before.ledger }
+
+  claim if old @game is not none {
+    @players.size == (old @players).size
+      and every seat, player in @players { player.name == (old @players)[seat].name }
+  }
+
   seat = @seat_of(client)
   if @game is none {
     @announce("{@players[seat].name} leaves the table.\n")
@@ -88,6 +96,12 @@ pub fn Room.leave(edit self, client: ClientId) {
 
 // If this fails, the caller has to discard the room's changes.
 pub fn Room.play(edit self, client: ClientId, move: Move) fails Refused {
+  claim if old @game is some(before) {
+    @players == old @players
+      and @game is some(after)
+      and (move is :submit or after.ledger == before.ledger)
+  }
+
   seat = @seat_of(client)
   if @game is none and move is not (:look | :robots(_) | :start) {
     fail Refused { reason: "The game hasn't started. Type start." }
@@ -114,6 +128,14 @@ pub fn Room.is_due(self, now: MonotonicTime) -> Bool { @deadline is some(time) a
 
 // Moves the game on, once its deadline has passed.
 pub fn Room.advance(edit self) {
+  // Only a race stays in its stage, to show its next picture, and only the third ends the game.
+  claim old @game is some(before)
+    and if @game is some(after) {
+      before.stage().is_before(after.stage()) or (before.phase is :racing(_) and after == before)
+    } else {
+      before.stage() == :racing(3)
+    }
+
   match @running().phase {
     :pricing(_) => @begin_hunt()
     :hunting(hunt) => @finish_turn(hunt.turns[0]) catch e {
@@ -225,6 +247,12 @@ fn Room.begin_hunt(edit self) {
 }
 
 fn Room.begin_turn(edit self) {
+  claim @players == old @players
+  claim old @game is some(before)
+    and @game is some(after)
+    and after.ledger == before.ledger
+    and (after == before or before.stage().is_before(after.stage()))
+
   hunter = @running().hunter() else return @begin_race()
   @allow(if @players[hunter].is_person() { turn_time } else { robot_time })
   for seat in 0..@players.size {
@@ -243,6 +271,10 @@ fn Room.turn_prompt(self, seat: Seat) -> Text {
 
 // Ends a turn whose time is up, which is when a robot moves.
 fn Room.finish_turn(edit self, seat: Seat) {
+  claim if succeeds {
+    old @game is some(before) and @game is some(after) and before.stage().is_before(after.stage())
+  }
+
   if @players[seat].is_person() { return @pass(seat, "runs out of time") }
 
   var rng = fresh_rng()
