@@ -1,5 +1,6 @@
 // These tests run the real main on a simulated network and clock, so a wait takes no time and a
 // race between clients can be repeated.
+import clock { FakeRandom }
 import tasks
 import server/scenarios { checkpoint, close, send_sigterm, wait, write_bytes, write_bytes_until }
 import ./manual
@@ -343,4 +344,25 @@ test "look and mistimed moves are answered in every phase" with scenarios {
     _ = receive_until(lap[0], "They finish")
     expect send(lap[0], "look") == "The next round is about to start.\n"
   })
+}
+
+// All that Bo is sent while Ann posts her prices and makes them final.
+fn seen_by_rival(price: Int) -> Text {
+  var seen = Text()
+  with Random = FakeRandom {} {
+    with_server(() => {
+      start_game(["ann", "bo"])
+      for lines in ["price c {price} {price}", prices(price, price), "look", "ready"] {
+        _ = send("ann", lines)
+        seen.add(send("bo", "look\nprice c 50 50\nready\nbuy c ann\nsubmit\nstart\nhelp"))
+      }
+    })
+  }
+
+  seen
+}
+
+test "a rival's connection gets the same bytes whatever the sealed prices are" with scenarios {
+  seen = seen_by_rival(0)
+  expect seen == seen_by_rival(100) and seen.contains("ann is ready.")
 }

@@ -1,3 +1,4 @@
+import clock { FakeRandom }
 import tasks
 import ./command
 import ./order { Order }
@@ -66,6 +67,10 @@ fn random_quote(edit rng: Rng) -> Text {
   "{bid} {bid + rng.between(0, 10)}"
 }
 
+fn random_prices(edit rng: Rng) -> Text {
+  "price " + ["a", "b", "c", "d", "e"].map(slot => "{slot} {random_quote(edit rng)}").join(" ")
+}
+
 fn random_trade(edit rng: Rng) -> Text {
   side = if rng.chance(0.5) { "buy" } else { "sell" }
   "{side} {rng.between(1, 3)} {view.letter(rng.below(5))} {people[rng.below(3)]}"
@@ -77,8 +82,7 @@ fn random_line(edit rng: Rng) -> Text {
     0 => "look"
     1 => if rng.chance(0.5) { "start" } else { "robots 1" }
     2 => "price {view.letter(rng.below(5))} {random_quote(edit rng)}"
-    3 => "price "
-      + ["a", "b", "c", "d", "e"].map(slot => "{slot} {random_quote(edit rng)}").join(" ")
+    3 => random_prices(edit rng)
     4 => "ready"
     5 => "clear"
     6 | 7 => "submit"
@@ -148,4 +152,131 @@ test "whatever people do, each stage gets just its own time, and the game ends" 
   }
 
   expect stage.starts_with("race 3.") and room.deadline is none
+}
+
+// The tests of secrecy play one game in two worlds. All that's public or left to chance is the same
+// in both, and only what the owner of a secret types in private differs.
+type Person = Int where 0 <= it < 3
+
+data World { owners_text: Text, rivals_notices: List<Notice> }
+
+fn World.new(owner: Person, notices: [Notice]) -> World {
+  World {
+    owners_text: notices.filter(each => each.client == owner).map(each => each.text).join(""),
+    rivals_notices: notices.filter(each => each.client != owner),
+  }
+}
+
+// Plays a round's pricing. Returns what was sent before the board, and the rivals' rows of it.
+fn price_in_secret(seed: Int, owner: Person, secret: Int) -> (World, List<List<Quote>>) {
+  with Random = FakeRandom { seed: u64.wrap(seed) } {
+    var rng = random.new(seed), secret_rng = random.stream(seed, secret)
+    var room = new_game(robot_count: rng.below(2)), sent = List<Notice>()
+    round = rng.between(1, 3)
+    while room.running().round < round { room.advance() }
+
+    room.attempt(owner, "price a {secret} {secret}")
+    for _ in 0..40 {
+      if room.running().phase is not :pricing(_) { break }
+      sent.append(room.take_notices())
+      (client, line) = (rng.below(3), random_line(edit rng))
+      if not room.is_seated(client) { continue }
+      if rng.chance(0.03) {
+        room.leave(client)
+      } else if client == owner and line.starts_with("price") {
+        for _ in 0..secret_rng.below(3) {
+          room.attempt(
+            owner,
+            "price {view.letter(secret_rng.below(5))} {random_quote(edit secret_rng)}",
+          )
+        }
+      } else {
+        // Everyone is told who is ready, so that has to succeed in both worlds.
+        if client == owner and line == "ready" {
+          room.attempt(owner, random_prices(edit secret_rng))
+        }
+
+        room.attempt(client, line)
+      }
+    }
+
+    if room.running().phase is :pricing(_) {
+      sent.append(room.take_notices())
+      room.advance()
+    }
+
+    // What comes before the board, in the step that shows it, mustn't tell either.
+    for notice in room.take_notices() {
+      if notice.text.contains(": the hunt ==") { break }
+      sent.push(notice)
+    }
+
+    var rows = copy room.hunt().market.quotes
+    rows.remove(owner)
+    (World(owner, sent), rows)
+  }
+}
+
+test "sealed prices change nothing that a rival is sent, or that a robot posts" (
+  seed: Int,
+  owner: Person,
+) {
+  set_time_limit(120s)
+  (one, rows) = price_in_secret(seed, owner, secret: 1)
+  (other, other_rows) = price_in_secret(seed, owner, secret: 99)
+  expect one.rivals_notices == other.rivals_notices and rows == other_rows
+  expect one.owners_text != other.owners_text
+}
+
+// Plays a whole game, in which the owner only submits the bundles that both worlds agree on.
+fn hunt_in_secret(seed: Int, owner: Person, secret: Int) -> World {
+  with Random = FakeRandom { seed: u64.wrap(seed) } {
+    var rng = random.new(seed), secret_rng = random.stream(seed, secret)
+    var room = new_game(robot_count: rng.below(2))
+    room.advance()
+    room.send(owner, "buy {secret} a {people[(owner + 1) % 3]}")
+    while room.game is not none {
+      (client, line) = (rng.below(3), random_line(edit rng))
+      if rng.chance(0.1) or not room.is_seated(client) {
+        room.advance()
+      } else if rng.chance(0.01) {
+        room.leave(client)
+      } else if client != owner {
+        room.attempt(client, line)
+      } else if line == "submit" {
+        for each in ["clear", random_trade(edit rng), "submit"] { room.attempt(owner, each) }
+      } else if line == "clear" or line.starts_with("buy") or line.starts_with("sell") {
+        room.attempt(
+          owner,
+          if secret_rng.chance(0.2) { "clear" } else { random_trade(edit secret_rng) },
+        )
+      } else {
+        room.attempt(owner, line)
+      }
+    }
+
+    World(owner, room.take_notices())
+  }
+}
+
+test "a slip that isn't placed changes nothing that a rival is sent" (seed: Int, owner: Person) {
+  set_time_limit(120s)
+  (one, other) = (hunt_in_secret(seed, owner, secret: 1), hunt_in_secret(seed, owner, secret: 3))
+  expect one.rivals_notices == other.rivals_notices
+  expect one.owners_text != other.owners_text
+}
+
+test "a look shows a player their own prices and slip, whoever is hunting" {
+  var room = new_game()
+  for client in 0..3 { room.send(client, "price a 1{client} 1{client}") }
+  for client in 0..3 { expect room.scene(client).contains("  1{client}\n") }
+
+  room.advance()
+  for client in 0..3 {
+    room.send(client, "buy {client + 1} b {people[(client + 1) % 3]}")
+  }
+
+  for client in 0..3 {
+    expect room.scene(client).contains("Your slip:\n  buy {client + 1} B from ")
+  }
 }
