@@ -121,7 +121,43 @@ pub fn Game.post(edit self, seat: Seat, slot: Slot, quote: Quote) fails Refusal 
       }
   }
 
-  @phase.open_sheet(seat).quotes[slot] = quote
+  @post_all(seat, [(slot, quote)])
+}
+
+// Posts one line's prices. If it names a card twice, the later price stands.
+pub fn Game.post_all(edit self, seat: Seat, quotes: [(Slot, Quote)]) fails Refusal {
+  claim if quotes.is_empty() {
+    succeeds and self == old self
+  } else if old @phase is :pricing(before) {
+    if before[seat].is_ready {
+      fails :already_ready and self == old self
+    } else {
+      succeeds
+        and @phase is :pricing(after)
+        and is_same_apart_from(seat, before, after)
+        and after[seat] == with_quotes(before[seat], quotes)
+    }
+  } else {
+    fails :not_pricing and self == old self
+  }
+
+  if quotes.is_empty() { return }
+  edit sheet = @phase.open_sheet(seat)
+  spec first = sheet
+  for at, (slot, quote) in quotes {
+    invariant sheet == with_quotes(first, quotes[..at])
+
+    sheet.quotes[slot] = quote
+  }
+}
+
+pub spec fn with_quotes(sheet: Sheet, quotes: [(Slot, Quote)]) -> Sheet {
+  claim result.is_ready == sheet.is_ready
+
+  (slot, quote) = quotes.last() else return sheet
+  var changed = with_quotes(sheet, quotes[..quotes.size - 1])
+  changed.quotes[slot] = quote
+  changed
 }
 
 // Makes a player's prices final.

@@ -1,4 +1,6 @@
 // One table: who sits at it, the pace of its game, and what each player is told.
+part secrecy
+
 import random { Rng }
 import ./bet { Seat }
 import ./command { Move, Name, Refused, Trade }
@@ -225,7 +227,14 @@ fn Room.price_for_robots(edit self) {
 }
 
 fn Room.post(edit self, seat: Seat, quotes: [(Slot, Quote)]) {
-  for (slot, quote) in quotes { @running().post(seat, slot, quote) }
+  claim if succeeds and @players[seat].occupant is :person(client) {
+    @game is some(current)
+      and current.phase is :pricing(sheets)
+      and @notices
+        == old @notices + [Notice { client, text: view.sheet(current.cards, sheets[seat]) }]
+  }
+
+  @running().post_all(seat, quotes)
   @tell(seat, view.sheet(@running().cards, @sheets()[seat]))
 }
 
