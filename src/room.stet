@@ -104,6 +104,14 @@ pub fn Room.play(edit self, client: ClientId, move: Move) fails Refused {
       and (move is :submit or after.ledger == before.ledger)
   }
 
+  // The only move that unseals the prices is the last player's `ready`.
+  claim if old @game is some(before) and before.phase is :pricing(sheets) and @game is some(after) {
+    after.phase is :pricing(_)
+      or (move is :ready and every seat, sheet in sheets {
+        sheet.is_ready or @players.get(seat)?.occupant == :person(client)
+      })
+  }
+
   seat = @seat_of(client)
   if @game is none and move is not (:look | :robots(_) | :start) {
     fail Refused { reason: "The game hasn't started. Type start." }

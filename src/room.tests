@@ -280,3 +280,10 @@ test "a look shows a player their own prices and slip, whoever is hunting" {
     expect room.scene(client).contains("Your slip:\n  buy {client + 1} B from ")
   }
 }
+
+test "a leaver doesn't unseal the prices while someone is still pricing" {
+  var room = new_game(robot_count: 1)
+  for line in ["price a 1 2 b 1 2 c 1 2 d 1 2 e 1 2", "ready"] { room.send(0, line) }
+  room.leave(each(0, 1))
+  expect room.running().phase is :pricing(_)
+}
