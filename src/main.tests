@@ -1,6 +1,7 @@
 // These tests run the real main on a simulated network and clock, so a wait takes no time and a
 // race between clients can be repeated.
 import clock { FakeRandom }
+import sim
 import tasks
 import server/scenarios { checkpoint, close, send_sigterm, wait, write_bytes, write_bytes_until }
 import ./manual
@@ -365,4 +366,73 @@ fn seen_by_rival(price: Int) -> Text {
 test "a rival's connection gets the same bytes whatever the sealed prices are" with scenarios {
   seen = seen_by_rival(0)
   expect seen == seen_by_rival(100) and seen.contains("ann is ready.")
+}
+
+// Stands in for a bug: while it's on, whatever draws a seed panics.
+shared port Bug = Switch { turn, is_on }
+
+type Switch { position: Bool = false }
+
+fn Switch.turn(edit self, on: Bool) { @position = on }
+fn Switch.is_on(self) -> Bool { @position }
+
+type BuggyRandom {}
+
+BuggyRandom is Random {
+  fn below(self, n: Int) -> Int {
+    if Bug.is_on() { panic("the dice are lost") }
+    Random.below(n)
+  }
+
+  forward bytes
+}
+
+fn buggy_main() -> u8 {
+  with Random = BuggyRandom {} { main() }
+}
+
+// Runs a scenario in which one task may panic.
+fn with_buggy_server(scenario: fn()) {
+  sim.allow_panics(1)
+  scenarios.run(buggy_main, settings: ["--listen", "127.0.0.1:8090"], scenario)
+}
+
+test "a panic at a deadline calls off that game alone" with scenarios, Bug = Switch {} {
+  with_buggy_server(() => {
+    lap = start_hunt([("ann", 50), ("bo", 50)])
+    for name in [lap[0], lap[1], lap[1]] { _ = send(name, "pass") }
+    _ = send("cy", "join cy den\nrobots 1\nstart")
+    for name in lap { _ = receive(name) }
+
+    // The last turn runs out, and then the race can't begin. None of that step is sent.
+    since = checkpoint()
+    Bug.turn(on: true)
+    wait(2m)
+    Bug.turn(on: false)
+    for name in lap {
+      expect receive(name)
+        == "The server made a mistake, and this game is called off. Sorry.\n"
+          + "At table main: ann, bo.\nType start to play again.\n"
+    }
+
+    expect since.was_logged("the game at table") and receive("cy") == ""
+
+    // The ticker is still running, for the other table and for a new game at this one.
+    expect send("ann", "start").contains("Round 1 of 3: post")
+    for name in ["cy", "ann"] { _ = receive_until(name, "Round 1 of 3: the hunt") }
+  })
+}
+
+test "a panic in a move costs only its sender's connection" with scenarios, Bug = Switch {} {
+  with_buggy_server(() => {
+    lap = start_hunt([("ann", 50), ("bo", 50)])
+    for name in [lap[0], lap[1], lap[1]] { _ = send(name, "pass") }
+    for name in lap { _ = receive(name) }
+
+    Bug.turn(on: true)
+    expect write_bytes(lap[0], "pass\n", 200ms).is_closed()
+    Bug.turn(on: false)
+    expect receive(lap[1]) == "{lap[0]} leaves the table. A robot plays on for them.\n"
+    _ = receive_until(lap[1], "They finish")
+  })
 }
