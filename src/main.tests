@@ -436,3 +436,34 @@ test "a panic in a move costs only its sender's connection" with scenarios, Bug 
     _ = receive_until(lap[1], "They finish")
   })
 }
+
+test "a line of 512 bytes is answered" with scenarios {
+  with_server(() => {
+    expect send("ann", "help".pad_end(512)).ends_with(manual.help)
+  })
+}
+
+test "a client is dropped after 30 silent minutes, however much it's sent" with scenarios {
+  set_time_limit(120s)
+  with_server(() => {
+    for name in ["ann", "bo"] { _ = send(name, "join {name}") }
+    wait(29m)
+    expect send("bo", "robots 1").ends_with("At table main: ann, bo, aesop.\n")
+    expect receive("ann").ends_with("At table main: ann, bo, aesop.\n")
+    wait(1m)
+    expect receive("ann") == "You've been silent for too long. Goodbye.\n"
+    expect receive("bo") == "ann leaves the table.\n"
+  })
+}
+
+test "a client that falls 64 KB behind is told so, and is dropped once it reads again"
+    with scenarios {
+  set_time_limit(120s)
+  with_server(() => {
+    for name in ["slow", "ann"] { _ = send(name, "join {name}") }
+    for _ in 0..30 { _ = send("ann", "robots 4\n".repeat(100)) }
+    reply = write_bytes_until("slow", "", 5s, each => each.is_closed())
+    expect reply.is_closed() and reply.bytes().ends_with("You fell too far behind. Goodbye.\n")
+    expect receive("ann") == "slow leaves the table.\n"
+  })
+}
