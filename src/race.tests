@@ -40,3 +40,16 @@ test "any runner can win, and each has the form that the manual gives it" {
   expect 280 < firsts[Int(Runner.hare)] and 280 < firsts[Int(Runner.fox)] < 390
   expect 280 < lasts[Int(Runner.duck)] < 400
 }
+
+test "the lot settles a dead heat either way" {
+  var rng = random.new(1), outcomes = Set<Bool>()
+  for _ in 0..1000 {
+    Race { paths, order } = run(edit rng)
+    (tortoise, badger) = (paths[Int(Runner.tortoise)], paths[Int(Runner.badger)])
+    if tortoise.size == badger.size and tortoise.last() == badger.last() {
+      outcomes.add(order.tortoise < order.badger)
+    }
+  }
+
+  expect outcomes.size == 2
+}

@@ -73,7 +73,8 @@ fn random_prices(edit rng: Rng) -> Text {
 
 fn random_trade(edit rng: Rng) -> Text {
   side = if rng.chance(0.5) { "buy" } else { "sell" }
-  "{side} {rng.between(1, 3)} {view.letter(rng.below(5))} {people[rng.below(3)]}"
+  maker = if rng.chance(0.2) { "aesop" } else { people[rng.below(3)] }  // who may not be playing
+  "{side} {rng.between(1, 3)} {view.letter(rng.below(5))} {maker}"
 }
 
 // Any move, whether or not it's the time for it.
@@ -154,6 +155,10 @@ test "whatever people do, each stage gets just its own time, and the game ends" 
   expect stage.starts_with("race 3.") and room.deadline is none
 }
 
+fn text_for(client: ClientId, notices: [Notice]) -> Text {
+  notices.filter(each => each.client == client).map(each => each.text).join("")
+}
+
 // The tests of secrecy play one game in two worlds. All that's public or left to chance is the same
 // in both, and only what the owner of a secret types in private differs.
 type Person = Int where 0 <= it < 3
@@ -162,7 +167,7 @@ data World { owners_text: Text, rivals_notices: List<Notice> }
 
 fn World.new(owner: Person, notices: [Notice]) -> World {
   World {
-    owners_text: notices.filter(each => each.client == owner).map(each => each.text).join(""),
+    owners_text: text_for(owner, notices),
     rivals_notices: notices.filter(each => each.client != owner),
   }
 }
@@ -286,4 +291,42 @@ test "a leaver doesn't unseal the prices while someone is still pricing" {
   for line in ["price a 1 2 b 1 2 c 1 2 d 1 2 e 1 2", "ready"] { room.send(0, line) }
   room.leave(each(0, 1))
   expect room.running().phase is :pricing(_)
+}
+
+test "every race is shown from its start, the last one counts, and the next game starts afresh" {
+  var room = new_game()
+  while room.running().round < 3 or room.running().hunter() is none { room.advance() }
+  (buyer, seller) = (room.hunt().turns[0], room.hunt().turns[1])
+  for line in ["buy a {people[seller]}", "submit"] { room.send(buyer, line) }
+  while room.game is not none { room.advance() }
+
+  seen = text_for(0, room.take_notices())
+  expect seen.count("After 2 rolls:") == 3
+  last_race = seen.split_text("They finish").last() else panic("there was no race")
+  expect last_race.contains(
+    if last_race.contains("  A  TRUE") {
+      "\n{people[buyer]} wins with 545 chips!\n"
+    } else {
+      "\n{people[seller]} wins with 555 chips!\n"
+    }
+  )
+
+  room.send(0, "start")
+  expect room.running().ledger.chips == [500, 500, 500]
+}
+
+test "a missed sure thing is at the player's own rivals' prices, and has up to three bets" {
+  var rng = random.new(1), sizes = Set<Int>()
+  for _ in 0..10 {
+    var room = new_game()
+    for client in 0..3 { room.send(client, random_prices(edit rng)) }
+    while room.running().phase is not :racing(_) { room.advance() }
+    for notice in room.take_notices() {
+      if not notice.text.starts_with("You left a sure thing") { continue }
+      expect not notice.text.contains(" {people[notice.client]} at ")
+      sizes.add(notice.text.lines().size - 1)
+    }
+  }
+
+  expect sizes.keys().max() == 3
 }

@@ -129,6 +129,10 @@ class Round:
             await self.take_turn(hunter)
 
         order = tuple((await watcher.find(r"They finish: (.*)\."))[1].split(", "))
+        for letter, claim in self.claims.items():
+            shown = await watcher.find(rf"^  {letter}  (TRUE|false) +(.*)")
+            assert shown.groups() == ("TRUE" if is_true(claim, order) else "false", claim)
+
         total = sum(self.chips.values())
         for _ in NAMES:
             name, chips = (await watcher.find(r"^  (p\d) +\S+ +(\S+)$")).groups()
