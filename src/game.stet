@@ -351,7 +351,12 @@ fn Game.check_turn(self, seat: Seat) fails Refusal {
   if @hunter() != seat { fail Refusal.not_your_turn }
 }
 
+pub spec fn Game.is_betting_over(self) -> Bool {
+  @phase is :hunting(hunt) and hunt.turns.is_empty()
+}
+
 pub fn Game.run_race(edit self, edit rng: Rng) {
+  proved require @is_betting_over()
   require @phase is :hunting(hunt) and hunt.turns.is_empty()
   claim before race.run(dice) { identical(dice, old rng) }
   claim race.run.calls.size == 1 and last race.run returned run and @phase == :racing(run)

@@ -264,6 +264,7 @@ fn Room.begin_hunt(edit self) {
 }
 
 fn Room.begin_turn(edit self) {
+  proved require @game is some(current) and current.phase is :hunting(_)
   claim @players == old @players
   claim old @game is some(before)
     and @game is some(after)
@@ -336,6 +337,8 @@ fn Room.reveal_missed(edit self) {
 }
 
 fn Room.begin_race(edit self) {
+  proved require @game is some(current) and current.is_betting_over()
+
   @reveal_missed()
   var rng = fresh_rng()
   @running().run_race(edit rng)
