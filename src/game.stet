@@ -143,12 +143,7 @@ pub fn Game.post_all(edit self, seat: Seat, quotes: [(Slot, Quote)]) fails Refus
 
   if quotes.is_empty() { return }
   edit sheet = @phase.open_sheet(seat)
-  spec first = sheet
-  for at, (slot, quote) in quotes {
-    invariant sheet == with_quotes(first, quotes[..at])
-
-    sheet.quotes[slot] = quote
-  }
+  for (slot, quote) in quotes { sheet.quotes[slot] = quote }
 }
 
 pub spec fn with_quotes(sheet: Sheet, quotes: [(Slot, Quote)]) -> Sheet {
@@ -242,6 +237,10 @@ pub fn Game.add_leg(edit self, seat: Seat, leg: Leg) fails Refusal {
     fail Refusal.unavailable(obstacle)
   }
 
+  merge_into(edit slip, leg)
+}
+
+fn merge_into(edit slip: List<Leg>, leg: Leg) {
   if edit slip.first_where(each => each.offer == leg.offer) is some(same) {
     same.tickets += leg.tickets
   } else {

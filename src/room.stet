@@ -49,6 +49,13 @@ pub type Room {
     }
   }
 
+spec fn has_moved_on(was: Room, now: Room) -> Bool {
+  was.game is some(before)
+    and now.game is some(after)
+    and now.deadline is not none
+    and before.stage().is_before(after.stage())
+}
+
 pub fn Room.new(name: Name) -> Room { Room { name } }
 
 pub fn Room.is_deserted(self) -> Bool { not @players.any(player => player.is_person()) }
@@ -216,6 +223,8 @@ fn Room.begin_pricing(edit self) {
 
 // A robot keeps any prices that were posted by the person whose seat it took.
 fn Room.price_for_robots(edit self) {
+  claim old @game is some(before) and @game is some(after) and after.stage() == before.stage()
+
   var rng = fresh_rng()
   for seat, sheet in copy @sheets() {
     if @players[seat].is_person() or sheet.is_ready { continue }
@@ -257,6 +266,8 @@ fn Room.begin_hunt_if_ready(edit self) {
 }
 
 fn Room.begin_hunt(edit self) {
+  claim has_moved_on(old self, self)
+
   var rng = fresh_rng()
   @running().open_market(edit rng)
   @announce(@board() + "Turns: {@hunt().turns.map(seat => @players[seat].name).join(", ")}.\n")
@@ -265,7 +276,7 @@ fn Room.begin_hunt(edit self) {
 
 fn Room.begin_turn(edit self) {
   proved require @game is some(current) and current.phase is :hunting(_)
-  claim @players == old @players
+  claim @players == old @players and @deadline is not none
   claim old @game is some(before)
     and @game is some(after)
     and after.ledger == before.ledger
@@ -289,9 +300,7 @@ fn Room.turn_prompt(self, seat: Seat) -> Text {
 
 // Ends a turn whose time is up, which is when a robot moves.
 fn Room.finish_turn(edit self, seat: Seat) {
-  claim if succeeds {
-    old @game is some(before) and @game is some(after) and before.stage().is_before(after.stage())
-  }
+  claim if succeeds { has_moved_on(old self, self) }
 
   if @players[seat].is_person() { return @pass(seat, "runs out of time") }
 
@@ -316,12 +325,16 @@ fn Room.clear_slip(edit self, seat: Seat) {
 }
 
 fn Room.submit(edit self, seat: Seat) {
+  claim if succeeds { has_moved_on(old self, self) }
+
   placed = @running().submit(seat)
   @announce(view.verdict(@hunt().market, @names(), seat, placed))
   @begin_turn()
 }
 
 fn Room.pass(edit self, seat: Seat, verb: Str) {
+  claim if succeeds { has_moved_on(old self, self) }
+
   @running().pass(seat)
   @announce("{@players[seat].name} {verb}.\n")
   @begin_turn()

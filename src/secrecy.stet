@@ -71,8 +71,13 @@ pub fn answer_hides_secrets(
     prove a.notices.size == b.notices.size by { cases move }
     prove if move is :look { a.notices == b.notices }
     prove if move is :clear { a.notices == b.notices }
+
+    // A trade changes the player's own slip alike at both tables, and that's all that they're
+    // shown.
     prove if move is :trade(_) { look_alike(seat, a, b) }
     prove if move is :trade(_) { a.notices == b.notices }
+
+    // The same goes for a price and their own sheet.
     prove if move is :price(_) { look_alike(seat, a, b) }
     prove if move is :price(_) { a.notices == b.notices }
     one == other and a.notices == b.notices
