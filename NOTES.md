@@ -27,7 +27,8 @@ The `rules` and `help` pages (src/manual.stet) give the stakes, the dice and the
 - No chips move until the race is settled, apart from a bonus, which is paid at once and can cover
   later bets.
 - A bundle is judged by itself, without its owner's earlier bets. The bonus is 50 whatever its size.
-- Prices are whole chips from 0 to 100, and can be changed until `ready`.
+- Prices are whole chips from 0 to 100, and can be changed until `ready`. If one line prices a
+  claim twice, the later price stands.
 - Pricing lasts 4 minutes. A claim that's still unpriced is then posted at 45 and 55.
 - The poorest player hunts first, with ties by lot, and the second lap of turns is in reverse.
 - A turn lasts 2 minutes, and is then passed. A refused bundle doesn't end it.
@@ -41,6 +42,10 @@ The `rules` and `help` pages (src/manual.stet) give the stakes, the dice and the
 - Anyone at a table may set its robots or start its game. Nobody can join during a game.
 - If someone leaves or is disconnected during a game, a robot plays their seat to the end, and they
   can't take it back. A table closes when its last person leaves.
+- A robot moves 2 seconds into its turn. If it takes over a turn, it moves 2 seconds later or at that
+  turn's deadline, whichever is sooner.
+- A bug in the server at a deadline calls off that table's game. One in a player's move closes
+  their connection.
 - Commands and names ignore case. A name is a letter and then up to 11 letters or digits.
 - A refused line is answered with `!` and the reason, and changes nothing.
 - A connection is closed after a line of over 512 bytes, after 30 silent minutes, or once 64 KB is

@@ -31,25 +31,51 @@ it. Friends join the same table by name, as in `join bo den`. There are no accou
 only kept in memory.
 
 ## What's proved
+The proofs are about one table, once a line has been read and before any text is sent. They don't
+rule out a panic, which undoes its step and ends one game or one connection.
+
+**Bets and chips**
 - A bundle is judged a sure thing, and earns the bonus, exactly when it gains chips in every
   finishing order. The list of orders that it's checked against misses none.
-- Whatever bets stand, every player can pay in every finishing order. A bundle is only refused for
-  lack of chips if it would break that.
+- Whatever bets stand, every player can pay in every finishing order.
+- A game accepts a bundle exactly when it's its owner's turn, it isn't empty, it's all at rivals'
+  prices with enough of their three tickets left, and everyone could pay. It's then placed whole, at
+  the board's prices. Otherwise nothing changes.
+- The board has the prices that each player posted, and a slip has the tickets that were put on it.
 - Settling gives each player exactly what their bets won or lost. It leaves the table's total
-  unchanged, and nobody below zero. Only a bonus changes the total.
-- A bundle is accepted whole or changes nothing. It's only accepted on its owner's turn, at the
-  prices on the rivals' board, and never beyond the three tickets that a price is good for.
+  unchanged, and nobody below zero.
+- Everyone starts with 500 chips. In a whole game, chips only move by settling or by the 50 that a
+  sure thing earns its hunter. A bet stands until its race is settled, even if a player leaves.
+
+**Dice and time**
+- A round goes from pricing through its turns to one race, and is then settled. The dice aren't
+  rolled until the last turn is over, and their seed is a random number that's drawn just then.
+- No move, and nobody's leaving, puts off a deadline without taking the game to a later stage.
+- When a table acts on its deadline, the game moves to a later stage, unless a race is being shown.
+
+**Secrets**
+- The answer to `look`, `price`, `buy`, `sell` or `clear` is the same whatever the rivals' sealed
+  prices and slips are, even if it's a refusal.
+- Those moves send nothing to anyone else, and don't change what a rival sees when they look.
+- The only move that unseals the prices is the last player's `ready`.
 
 ## What's only tested
-- That each claim, such as "hare is in the top two", is true in the orders that its words say.
-- The dice, the judging of a race, the drawing of claims, the order of turns and the robots.
-- Reading commands, carrying typed prices to the board, and all the text that players are sent,
-  including that prices stay secret until everyone's are final.
-- Time limits, players who leave or stop reading, and players who act at the same moment.
+- That each claim, such as "hare is in the top two", is true in the orders that its words say. The
+  proofs about bets rest on this.
+- How the dice roll, the judging of a race, the drawing of claims, the order of turns and the robots.
+- Reading commands, passing each valid move to the game for the right seat, and the wording and
+  delivery of all that players are sent.
+- That the other moves, the announcements and the robots give away no sealed price or slip. Random
+  games are played twice with different secrets, and all that the rivals are sent is compared. Also
+  that a leaver doesn't unseal the prices early.
+- How long each time limit is, that the server acts on it, and that a race comes to an end.
+- Players who stop reading, go silent or act at the same moment, and what follows a panic.
 
-That the dice aren't rolled until the last turn is over is checked at run time.
+That the market only opens from the pricing, that bets are only settled after a race, and that a
+round only follows a settled one are checked at run time. The proof of a round's order relies on
+those checks. Nothing checks whether the time that a reply takes could give away a secret.
 
-test/play.py plays at 40 full tables of the built server, and compares each verdict and each
+test/play.py plays at 40 full tables of the built server, and compares each verdict, result and
 settlement with a separate model of the rules.
 
 ## The code
@@ -63,4 +89,5 @@ Everything is in src/, with each module's tests beside it.
 | finder, robot | The search for sure things, and computer players |
 | command, view, manual | What players type and read |
 | room, hall, ticker | One table and its clock, all the tables, and their deadlines |
+| secrecy | The proofs that prices and slips stay private |
 | talk, main | One connection, and the listener |
