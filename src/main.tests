@@ -467,3 +467,14 @@ test "a client that falls 64 KB behind is told so, and is dropped once it reads 
     expect receive("ann") == "slow leaves the table.\n"
   })
 }
+
+test "a stranger's flood of lines can't get a player dropped for falling behind" with scenarios {
+  set_time_limit(120s)
+  with_server(() => {
+    for name in ["ann", "eve"] { _ = send(name, "join {name}") }
+    _ = send("eve", "robots 4\n".repeat(3000))
+    was_dropped = receive("ann").contains("You fell too far behind")
+    expect not was_dropped
+    expect send("ann", "look").starts_with("At table main: ann, eve, ")
+  })
+}
