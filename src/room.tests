@@ -330,3 +330,45 @@ test "a missed sure thing is at the player's own rivals' prices, and has up to t
 
   expect sizes.keys().max() == 3
 }
+
+// What a pest does over and over. Each time that they sit down, it may be on a new connection.
+type Antic = sit_down | get_up | say(Text)
+
+fn random_antic(edit rng: Rng) -> Antic {
+  match rng.below(4) {
+    0 => :sit_down
+    1 => :get_up
+    else => :say(random_line(edit rng))
+  }
+}
+
+test "whatever others keep doing, a quiet player is sent under 16 KB in 10 seconds" (seed: Int) {
+  set_time_limit(120s)
+  var rng = random.new(seed), room = Room("den"), pests: List<ClientId> = [1]
+  room.join(0, "ann")
+  room.join(1, "bo")
+  if rng.chance(0.3) {
+    room.send(0, "start")
+    for _ in 0..rng.below(12) { room.advance() }
+  }
+
+  _ = room.take_notices()
+  antics = List.filled_by(rng.between(1, 4), _ => random_antic(edit rng))
+  var sent = 0
+  for step in 2..1002 {
+    match antics[step % antics.size] {
+      :sit_down => {
+        room.join(step, "pest{step}") catch _ { continue }
+        pests.push(step)
+      }
+      :get_up => if pests.pop() is some(pest) { room.leave(pest) }
+      :say(line) => if pests.last() is some(pest) { room.attempt(pest, line) }
+    }
+
+    _ = tasks.sleep(10ms)
+    if room.is_due(Clock.monotonic()) { room.advance() }
+    sent += text_for(0, room.take_notices()).size
+  }
+
+  expect sent < 16 << 10
+}
