@@ -40,6 +40,8 @@ The `rules` and `help` pages (src/manual.stet) give the stakes, the dice and the
 - A player with no chips stays in, and can be on either side of bets that can't put them in debt.
 - Players who end with the same chips share the win. The next game starts everyone afresh.
 - Anyone at a table may set its robots or start its game. Nobody can join during a game.
+- A table takes 30 `join` and `robots` lines at once, and then one a second, and refuses the rest.
+  So nobody can flood the others at it until they're dropped for falling behind.
 - If someone leaves or is disconnected during a game, a robot plays their seat to the end, and they
   can't take it back. A table closes when its last person leaves.
 - A robot moves 2 seconds into its turn. If it takes over a turn, it moves 2 seconds later or at that

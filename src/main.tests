@@ -1,6 +1,7 @@
 // These tests run the real main on a simulated network and clock, so a wait takes no time and a
 // race between clients can be repeated.
 import clock { FakeRandom }
+import shared_state
 import sim
 import tasks
 import server/scenarios { checkpoint, close, send_sigterm, wait, write_bytes, write_bytes_until }
@@ -315,17 +316,43 @@ test "a player who leaves on their turn doesn't hold up the table" with scenario
   })
 }
 
+// No player can make a table say enough to fill an outbox. So a second into this server's life, it
+// sends 150 KB to the client that connected last.
+fn chatty_main() -> u8 {
+  with Shared = hall.new() {
+    _ = listener.serve(
+      "127.0.0.1",
+      8090,
+      talk.options,
+      _ => {},
+      talk.handle_connection,
+      talk.send_goodbye,
+      background: chatter,
+    )
+  }
+
+  0
+}
+
+fn chatter() {
+  _ = tasks.sleep(1s)
+  client = shared_state.change(Shared, (state, _) => state.connect()) - 1  // Ids count up.
+  for _ in 0..150 {
+    shared_state.change(Shared, (state, tx) => state.tell(edit tx, client, "chatter\n".repeat(128)))
+    _ = tasks.sleep(1ms)
+  }
+}
+
 test "a client that stops reading is dropped, and the table carries on" with scenarios {
   set_time_limit(120s)
-  with_server(() => {
-    _ = send("deaf", "join deaf")
-    _ = send("ann", "join ann")
-    var seen = Text()
-    for _ in 0..30 { seen.add(send("ann", "robots 4\n".repeat(100))) }
-    expect seen.count("At table main: ") == 3000
+  scenarios.run(chatty_main, () => {
+    for name in ["ann", "deaf"] { _ = send(name, "join {name}") }
+    _ = receive("ann")
+    wait(2s)
+    expect send("ann", "robots 4\n".repeat(20)).count("At table main: ") == 20
 
     wait(3m)
-    expect (seen + receive("ann")).contains("deaf leaves the table.\n")
+    expect receive("ann") == "deaf leaves the table.\n"
   })
 }
 
@@ -459,9 +486,10 @@ test "a client is dropped after 30 silent minutes, however much it's sent" with 
 test "a client that falls 64 KB behind is told so, and is dropped once it reads again"
     with scenarios {
   set_time_limit(120s)
-  with_server(() => {
-    for name in ["slow", "ann"] { _ = send(name, "join {name}") }
-    for _ in 0..30 { _ = send("ann", "robots 4\n".repeat(100)) }
+  scenarios.run(chatty_main, () => {
+    for name in ["ann", "slow"] { _ = send(name, "join {name}") }
+    _ = receive("ann")
+    wait(2s)
     reply = write_bytes_until("slow", "", 5s, each => each.is_closed())
     expect reply.is_closed() and reply.bytes().ends_with("You fell too far behind. Goodbye.\n")
     expect receive("ann") == "slow leaves the table.\n"

@@ -2,6 +2,7 @@
 part secrecy
 
 import random { Rng }
+import rate_limit { Bucket, BucketLimit }
 import ./bet { Seat }
 import ./command { Move, Name, Refused, Trade }
 import ./finder
@@ -19,6 +20,10 @@ const robot_time = 2s
 const picture_time = 2s
 const results_time = 8s
 
+// Everyone at a table is told when its seating changes, so without a limit one person could send
+// the others more than they can read. Leaving needs none, since it takes a join to leave again.
+const seating_pace = BucketLimit { n: 1, per: 1s, burst: 30 }
+
 pub type ClientId = Int
 
 // Text to send to a client, in whole lines.
@@ -34,6 +39,7 @@ fn Player.is_person(self) -> Bool { @occupant is :person(_) }
 
 pub type Room {
   name: Name,
+  seating_changes: Bucket,
   players: List<Player> = [],  // by seat
   game: Game? = none,
   deadline: MonotonicTime? = none,  // when the game moves on by itself
@@ -56,7 +62,9 @@ spec fn has_moved_on(was: Room, now: Room) -> Bool {
     and before.stage().is_before(after.stage())
 }
 
-pub fn Room.new(name: Name) -> Room { Room { name } }
+pub fn Room.new(name: Name) -> Room {
+  Room { name, seating_changes: Bucket.full(seating_pace, Clock.monotonic()) }
+}
 
 pub fn Room.is_deserted(self) -> Bool { not @players.any(player => player.is_person()) }
 
@@ -73,6 +81,7 @@ pub fn Room.join(edit self, client: ClientId, name: Name) fails Refused {
   }
 
   if @names().has(name) { fail Refused { reason: "That name is taken at this table." } }
+  @count_seating_change()
   @players.push(Player { name, occupant: :person(client) })
   @announce("{name} sits down. {@seating()}")
   @tell(@players.size - 1, manual.lobby_hint)
@@ -190,6 +199,12 @@ fn Room.check_not_started(self) fails Refused {
   if @game is not none { fail Refused { reason: "The game has already started." } }
 }
 
+fn Room.count_seating_change(edit self) fails Refused {
+  if @seating_changes.try_take(seating_pace, Clock.monotonic()) is :wait(_) {
+    fail Refused { reason: "The seats at table {@name} are changing too fast. Try again soon." }
+  }
+}
+
 fn Room.seat_robots(edit self, count: Int) fails Refused {
   @check_not_started()
   free_seats = max_seats - @players.count(player => player.is_person())
@@ -197,6 +212,7 @@ fn Room.seat_robots(edit self, count: Int) fails Refused {
     fail Refused { reason: "There's only room for {free_seats.with_noun("robot", "robots")}." }
   }
 
+  @count_seating_change()
   @players.retain(player => player.is_person())
   free_names = robot.names.filter(name => not @players.any(player => player.name == name))
   for name in free_names[..count] { @players.push(Player { name, occupant: :robot }) }

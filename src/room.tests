@@ -372,3 +372,19 @@ test "whatever others keep doing, a quiet player is sent under 16 KB in 10 secon
 
   expect sent < 16 << 10
 }
+
+test "a table's seats can change 30 times at once and then once a second, but anyone can leave" {
+  var room = Room("den")
+  for client, name in people { room.join(client, name) }
+  for _ in 0..27 { room.send(0, "robots 1") }
+  too_fast = Refused { reason: "The seats at table den are changing too fast. Try again soon." }
+  expect room.send(1, "robots 2") fails too_fast
+  expect room.join(3, "di") fails too_fast
+  room.leave(2)
+
+  _ = tasks.sleep(1s)
+  room.join(3, "di")
+  expect room.send(1, "robots 2") fails too_fast
+  room.send(0, "start")
+  expect room.names() == ["ann", "bo", "aesop", "di"]
+}
