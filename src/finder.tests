@@ -43,3 +43,12 @@ test "rivals who disagree can be played off, while their tickets and chips last"
   split.fill(0, List.filled(3, one(:sell, 3, 2)))
   expect sure_thing(split, Ledger(3), 0, 3) is none
 }
+
+test "a rival who couldn't pay doesn't hide another's offer at the same price" {
+  split = market_of([sound, sound, sound, [50, 50, 50, 27, 20]])
+  var ledger = Ledger(4)
+  all_in = Bet { card: :wins(:duck), buyer: each(1, 2), seller: 0, price: 100, tickets: 1 }
+  _ = ledger.accept(all_in.buyer, List.filled(5, all_in))
+  expect sure_thing(split, ledger, 0, 3)
+    == Find { legs: [one(:buy, 3, 3 - all_in.buyer), one(:sell, 3, 3)], least_gain: 7 }
+}
