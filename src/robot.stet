@@ -37,9 +37,8 @@ pub fn bundle(market: Market, ledger: Ledger, seat: Seat, edit rng: Rng) -> List
   worths = market.cards.map(card => worth(card, races_per_gamble, edit rng))
   offers = finder.best_offers(market, seat)
   best = offers.max_by(offer => edge(market, worths, offer)) else return []
-  gamble: List<Leg> = [Leg { offer: best, tickets: 1 }]
-  is_payable = ledger.shortfall(market.bets_for(seat, gamble)) is none
-  if edge(market, worths, best) >= least_edge and is_payable { gamble } else { [] }
+  if edge(market, worths, best) < least_edge { return [] }
+  finder.first_payable(market, ledger, seat, [[Leg { offer: best, tickets: 1 }]]) else []
 }
 
 fn edge(market: Market, worths: [Price], offer: Offer) -> Int {

@@ -51,3 +51,15 @@ test "a robot gambles on a bad price, unless someone couldn't pay" {
   _ = books.accept(0, List.filled(8, dear.bet_for(0, sale)))
   expect bundle(dear, books, 0, edit rng).is_empty()
 }
+
+test "a robot gambles with a rival who can pay, if several post the same bad price" {
+  var rng = random.new(1), books = Ledger(3)
+  dear = Market(
+    List.filled(5, Card.wins(:tortoise)),
+    List.filled(3, List.filled(5, Quote { bid: 60, ask: 70 })),
+  )
+  maker = each(1, 2)
+  sale = Leg { offer: Offer { side: :sell, slot: 0, maker }, tickets: 1 }
+  _ = books.accept(0, List.filled(8, dear.bet_for(0, sale)))
+  expect bundle(dear, books, 0, edit rng).map(leg => leg.offer.maker) == [3 - maker]
+}
