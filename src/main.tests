@@ -418,9 +418,9 @@ fn buggy_main() -> u8 {
   with Random = BuggyRandom {} { main() }
 }
 
-// Runs a scenario in which one task may panic.
-fn with_buggy_server(scenario: fn()) {
-  sim.allow_panics(1)
+// Runs a scenario in which that many tasks may panic.
+fn with_buggy_server(panics: Int = 1, scenario: fn()) {
+  sim.allow_panics(panics)
   scenarios.run(buggy_main, settings: ["--listen", "127.0.0.1:8090"], scenario)
 }
 
@@ -504,5 +504,18 @@ test "a stranger's flood of lines can't get a player dropped for falling behind"
     was_dropped = receive("ann").contains("You fell too far behind")
     expect not was_dropped
     expect send("ann", "look").starts_with("At table main: ann, eve, ")
+  })
+}
+
+test "a panic as a connection closes doesn't leave its seat taken" with scenarios, Bug = Switch {} {
+  with_buggy_server(panics: 2, () => {
+    start_game(["ann", "bo"])
+    Bug.turn(on: true)
+    close("bo")
+    wait(1s)
+    Bug.turn(on: false)
+    close("ann")
+    wait(1h)
+    expect send("bo", "join bo").ends_with("At table main: bo.\n{manual.lobby_hint}")
   })
 }
