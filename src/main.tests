@@ -519,3 +519,24 @@ test "a panic as a connection closes doesn't leave its seat taken" with scenario
     expect send("bo", "join bo").ends_with("At table main: bo.\n{manual.lobby_hint}")
   })
 }
+
+test "however someone goes, a panic in their leaving frees the seat and ends only that game"
+    with scenarios, Bug = Switch {} {
+  last_line = each("", "quit", "leave", "x".repeat(513))
+  with_buggy_server(panics: 2, () => {
+    start_game(["ann", "bo"])
+    _ = send("cy", "join cy den\nrobots 1\nstart")
+
+    Bug.turn(on: true)
+    if last_line != "" { _ = send("bo", last_line) }
+    close("bo")
+    wait(1s)
+    expect receive("ann")
+      == "The server made a mistake, and this game is called off. Sorry.\n"
+        + "At table main: ann, bo.\nType start to play again.\nbo leaves the table.\n"
+
+    Bug.turn(on: false)
+    expect receive("cy") == "" and send("cy", "look").contains("Round 1 of 3: post")
+    expect send("bo", "join bo\nstart").contains("Round 1 of 3: post")
+  })
+}
