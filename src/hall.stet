@@ -39,7 +39,9 @@ pub fn Hall.connect(edit self) -> ClientId {
   client
 }
 
+// This is safe to repeat, since a cleanup that's interrupted starts again.
 pub fn Hall.disconnect(edit self, edit tx: Tx, client: ClientId) {
+  if not @clients.has(client) { return }
   if @clients.at(client).table_name is some(table_name) { @unseat(edit tx, client, table_name) }
   @clients.remove(client)
 }
@@ -93,6 +95,10 @@ pub fn Hall.call_off(edit self, edit tx: Tx, table_name: Name) {
   edit found = @rooms.get_to_edit(table_name) else return
   found.end_game("The server made a mistake, and this game is called off. Sorry.\n")
   @deliver(edit tx, table_name)
+}
+
+pub fn Hall.call_off_game_of(edit self, edit tx: Tx, client: ClientId) {
+  if @clients.at(client).table_name is some(table_name) { @call_off(edit tx, table_name) }
 }
 
 fn Hall.table_of(self, client: ClientId) -> Name fails Refused {

@@ -23,7 +23,7 @@ test "a table that isn't due, or has closed, is left alone" {
   state.advance(edit tx, "den")
   expect not state.has_output(client)
 
-  state.disconnect(edit tx, client)
+  for _ in 0..2 { state.disconnect(edit tx, client) }
   state.advance(edit tx, "den")
   state.call_off(edit tx, "den")
   expect state.rooms.is_empty() and state.clients.is_empty()

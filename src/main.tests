@@ -540,3 +540,16 @@ test "however someone goes, a panic in their leaving frees the seat and ends onl
     expect send("bo", "join bo\nstart").contains("Round 1 of 3: post")
   })
 }
+
+test "a shutdown during a game isn't taken for a mistake of the server's" with scenarios {
+  with_server(() => {
+    start_game(["ann", "bo", "deaf"])
+    _ = write_bytes("deaf", "rules\n".repeat(100), 0s)
+    since = checkpoint()
+    send_sigterm()
+    expect since.exit_codes() == [0] and not since.was_logged("couldn't leave")
+    for name in ["ann", "bo"] {
+      expect receive(name) == "The server is shutting down. Goodbye.\n"
+    }
+  })
+}

@@ -21,8 +21,18 @@ pub const options: listener.Options = listener.Options {
 // However the connection ends, its Visit is dropped, and that frees the client's seat.
 unique type Visit { client: ClientId } cleanup disconnect(client)
 
+// If a bug stops the client from leaving their game, that game ends so that they can.
 fn disconnect(client: ClientId) {
-  shared_state.change(Shared, (state, tx) => state.disconnect(edit tx, client))
+  tasks.isolated(() => {
+    shared_state.change(Shared, (state, tx) => state.disconnect(edit tx, client))
+  }) catch why {
+    if why.reason is :panic {
+      Log.line("a client couldn't leave their game: {why}")
+      shared_state.change(Shared, (state, tx) => state.call_off_game_of(edit tx, client))
+    }
+
+    shared_state.change(Shared, (state, tx) => state.disconnect(edit tx, client))
+  }
 }
 
 pub fn handle_connection(edit connection: listener.Connection) {
