@@ -128,6 +128,14 @@ pub fn Room.play(edit self, client: ClientId, move: Move) fails Refused {
       })
   }
 
+  // Nobody can place a rival's slip, or end a rival's turn.
+  claim if old @game is some(before) and before.hunter() is some(hunter) {
+    @players.get(hunter)?.occupant == :person(client)
+      or (@game is some(after)
+        and after.ledger == before.ledger
+        and after.stage() == before.stage())
+  }
+
   seat = @seat_of(client)
   if @game is none and move is not (:look | :robots(_) | :start) {
     fail Refused { reason: "The game hasn't started. Type start." }
@@ -161,6 +169,13 @@ pub fn Room.advance(edit self) {
     } else {
       before.stage() == :racing(3)
     }
+
+  // A person whose time runs out is never made to bet.
+  claim if old @game is some(before)
+      and before.hunter() is some(hunter)
+      and (old @players).get(hunter)?.occupant is some(:person(_)) {
+    @game is some(after) and after.ledger == before.ledger
+  }
 
   match @running().phase {
     :pricing(_) => @begin_hunt()
