@@ -96,6 +96,13 @@ pub fn Room.leave(edit self, client: ClientId) {
       and every seat, player in @players { player.name == (old @players)[seat].name }
   }
 
+  // The prices stay sealed if anyone who's still here isn't ready.
+  claim if old @game is some(before) and before.phase is :pricing(sheets) and @game is some(after) {
+    after.phase is :pricing(_) or every seat, sheet in sheets {
+      sheet.is_ready or @players.get(seat)?.occupant is not some(:person(_))
+    }
+  }
+
   seat = @seat_of(client)
   if @game is none {
     @announce("{@players[seat].name} leaves the table.\n")
@@ -255,9 +262,12 @@ fn Room.begin_pricing(edit self) {
 // A robot keeps any prices that were posted by the person whose seat it took.
 fn Room.price_for_robots(edit self) {
   claim old @game is some(before) and @game is some(after) and after.stage() == before.stage()
+  claim keeps_peoples_sheets(old self, self)
 
   var rng = fresh_rng()
   for seat, sheet in copy @sheets() {
+    invariant keeps_peoples_sheets(old self, self)
+
     if @players[seat].is_person() or sheet.is_ready { continue }
     edit current = @running()
     {
@@ -272,6 +282,15 @@ fn Room.price_for_robots(edit self) {
       panic("a robot's prices were refused: {e}")
     }
   }
+}
+
+spec fn keeps_peoples_sheets(was: Room, now: Room) -> Bool {
+  was.game?.phase is some(:pricing(before))
+    and now.game?.phase is some(:pricing(after))
+    and after.size == before.size
+    and every seat, player in was.players {
+      not player.is_person() or after.get(seat) == before.get(seat)
+    }
 }
 
 fn Room.post(edit self, seat: Seat, quotes: [(Slot, Quote)]) {
