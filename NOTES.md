@@ -2,7 +2,8 @@
 
 ## Open questions about the spec
 - **Who pays the bonus?** The spec only says that settling bets leaves the total unchanged. Here the
-  house pays it, so a bonus is the one thing that adds chips to a table.
+  house pays it, so a bonus is the one thing that adds chips to a table. A sure thing that gains 1
+  chip earns all 50, so friends can feed one player bonuses at almost no cost to themselves.
 - **Whose worst case?** Here it's each player's worst finishing order, over all of their bets on
   the race together with the whole new bundle. So bets that offset each other need less cover than
   they would one at a time.
@@ -50,5 +51,5 @@ The `rules` and `help` pages (src/manual.stet) give the stakes, the dice and the
   player's move closes their connection.
 - Commands and names ignore case. A name is a letter and then up to 11 letters or digits.
 - A refused line is answered with `!` and the reason, and changes nothing.
-- A connection is closed after a line of over 512 bytes, after 30 silent minutes, or once 64 KB is
-  waiting for it to read.
+- A connection is closed after a line of over 512 bytes, after 30 silent minutes, once 64 KB is
+  waiting for it to read, or after a minute in which it takes none of what's waiting.

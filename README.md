@@ -32,7 +32,7 @@ only kept in memory.
 
 ## What's proved
 The proofs are about one table, once a line has been read and before any text is sent. They don't
-rule out a panic, which undoes its step and ends one game or one connection.
+rule out a panic, which undoes its step and ends at most one game and one connection.
 
 **Bets and chips**
 - A bundle is judged a sure thing, and earns the bonus, exactly when it gains chips in every
@@ -41,6 +41,7 @@ rule out a panic, which undoes its step and ends one game or one connection.
 - A game accepts a bundle exactly when it's its owner's turn, it isn't empty, it's all at rivals'
   prices with enough of their three tickets left, and everyone could pay. It's then placed whole, at
   the board's prices. Otherwise nothing changes.
+- No rival's move can place your slip or end your turn, and running out of time places no bet.
 - The board has the prices that each player posted, and a slip has the tickets that were put on it.
 - Settling gives each player exactly what their bets won or lost. It leaves the table's total
   unchanged, and nobody below zero.
@@ -57,19 +58,22 @@ rule out a panic, which undoes its step and ends one game or one connection.
 - The answer to `look`, `price`, `buy`, `sell` or `clear` is the same whatever the rivals' sealed
   prices and slips are, even if it's a refusal.
 - Those moves send nothing to anyone else, and don't change what a rival sees when they look.
-- The only move that unseals the prices is the last player's `ready`.
+- The only move that unseals the prices is the last player's `ready`. Someone's leaving doesn't
+  unseal them while a person who's still there isn't ready.
 
 ## What's only tested
 - That each claim, such as "hare is in the top two", is true in the orders that its words say. The
   proofs about bets rest on this.
-- How the dice roll, the judging of a race, the drawing of claims, the order of turns and the robots.
-- Reading commands, passing each valid move to the game for the right seat, and the wording and
-  delivery of all that players are sent.
+- How the dice roll, the judging of a race, the drawing of claims, the order of turns, the robots
+  and the search for sure things that were missed.
+- Reading commands, carrying out each valid move, and the wording and delivery of all that players
+  are sent.
 - That the other moves, the announcements and the robots give away no sealed price or slip. Random
-  games are played twice with different secrets, and all that the rivals are sent is compared. Also
-  that a leaver doesn't unseal the prices early.
-- How long each time limit is, that the server acts on it, and that a race comes to an end.
-- Players who stop reading, go silent or act at the same moment, and what follows a panic.
+  games are played twice with different secrets, and all that the rivals are sent is compared.
+- How long each time limit is, that no move cuts one short, that the server acts on it, and that a
+  race comes to an end.
+- Players who stop reading, go silent, flood a table or act at the same moment, and what follows a
+  panic.
 
 That the market only opens from the pricing, that bets are only settled after a race, and that a
 round only follows a settled one are checked at run time. The proof of a round's order relies on
