@@ -1,14 +1,10 @@
 # Notes
 
 ## Open questions about the spec
-- **Who pays the bonus?** The spec only says that settling bets leaves the total unchanged. Here the
-  house pays it, so a bonus is the one thing that adds chips to a table. A sure thing that gains 1
-  chip earns all 50, so friends can feed one player bonuses at almost no cost to themselves.
-- **Whose worst case?** Here it's each player's worst finishing order, over all of their bets on
-  the race together with the whole new bundle. So bets that offset each other need less cover than
-  they would one at a time.
-- **Must a bundle be a sure thing?** Here it needn't. Any other bundle stands as a gamble, without
-  the bonus.
+- **May strangers use up the 1,000 tables that are kept with nobody connected?** Nothing typed by
+  someone without my key is meant to keep me from returning. But a stranger can start 1,000 games
+  and drop them all, and if I'm then the last one connected at my table and am cut off, it closes at
+  once. Here the limit wins. A share of it for each address would make that harder.
 
 ## Rules that must always hold
 1. My bundle is called a sure thing, and gets the bonus, exactly when it gains chips in every
@@ -21,13 +17,20 @@
 5. Nobody sees my prices until everyone's are final, and the dice aren't rolled until the betting
    is over.
 6. A player who goes quiet or leaves can't hold up the table beyond its time limits, or get out of
-   a bet.
+   a bet. No dropping and returning stretches the pricing past 4 minutes, or a turn past 2.
+7. Only my key gives another connection my seat, one connection at most has it, and nobody else is
+   sent my key, sealed prices or slip.
+8. Dropping and returning never move a chip or undo a bet, and no robot acts for me while I'm
+   connected or my seat is held.
 
 ## Other rules
 The `rules` and `help` pages (src/manual.stet) give the stakes, the dice and the commands.
 - No chips move until the race is settled, apart from a bonus, which is paid at once and can cover
   later bets.
-- A bundle is judged by itself, without its owner's earlier bets. The bonus is 50 whatever its size.
+- The house pays 50 for any sure thing, however small. Nothing else adds chips to a table.
+- A bundle is judged by itself, without its owner's earlier bets. One that isn't sure stands as a
+  gamble.
+- A player's worst case nets all of their bets on the race, together with the whole new bundle.
 - Prices are whole chips from 0 to 100, and can be changed until `ready`. If one line prices a
   claim twice, the later price stands.
 - Pricing lasts 4 minutes. A claim that's still unpriced is then posted at 45 and 55.
@@ -40,16 +43,35 @@ The `rules` and `help` pages (src/manual.stet) give the stakes, the dice and the
   that was still open to them, if there's one at the best prices.
 - A player with no chips stays in, and can be on either side of bets that can't put them in debt.
 - Players who end with the same chips share the win. The next game starts everyone afresh.
-- Anyone at a table may set its robots or start its game. Nobody can join during a game.
+- Tables have no host or password. Anyone at one may set its robots or start its game. Nobody can
+  join during a game.
 - A table takes 30 `join` and `robots` lines at once, and then one a second, and refuses the rest.
   So nobody can flood the others at it until they're dropped for falling behind.
-- If someone leaves or is disconnected during a game, a robot plays their seat to the end, and they
-  can't take it back. A table closes when its last person leaves.
+- Each `join` gets a new key of 12 random letters or digits. It lasts, across games, until the seat
+  is freed.
+- A connection that ends during a game, other than by `quit`, has its seat held for 90 seconds, even
+  if the server closed it. Each drop starts a new hold. The game treats a held seat as a silent
+  person.
+- A robot plays a seat once its hold runs out, and at once after `leave` or `quit`. If a hold lasts
+  until a deadline or beyond it, its person runs out of time like anyone else.
+- Outside a game nothing is held. A game's end frees every seat whose person is absent, even if the
+  game is called off.
+- A table closes once nobody at it is connected or held. At most 1,000 are kept with nobody
+  connected, and a further one closes at once.
+- `rejoin` takes back a seat that's held, played by a robot or on another connection, which stays
+  open at no table. All that a robot did stands. Someone who returns in their own turn has until 2
+  minutes after it began.
+- `rejoin` and any three words that match no seat get the same refusal, even from someone who's at a
+  table, and nobody else is told.
+- A seat takes 5 successful rejoins at once, and then one a second, and refuses the rest. Wrong keys
+  and the table's limit on `join` don't count against that.
+- `bets` lists a player's standing bets, oldest first, with their worst and best case together,
+  without bonuses.
 - A robot moves 2 seconds into its turn. If it takes over a turn, it moves 2 seconds later or at that
   turn's deadline, whichever is sooner.
 - A bug in the server at a deadline, or as a player leaves, calls off that table's game. One in a
   player's move closes their connection.
-- Commands and names ignore case. A name is a letter and then up to 11 letters or digits.
+- Commands, names and keys ignore case. A name is a letter and then up to 11 letters or digits.
 - A refused line is answered with `!` and the reason, and changes nothing.
 - A connection is closed after a line of over 512 bytes, after 30 silent minutes, once 64 KB is
   waiting for it to read, or after a minute in which it takes none of what's waiting.
