@@ -59,6 +59,13 @@ pub fn worst_case(bets: [Bet], seat: Seat) -> WorstCase {
   worst
 }
 
+pub fn best_gain(bets: [Bet], seat: Seat) -> Int {
+  claim any order in orders.list { result == net_gain(bets, seat, order) }
+  claim every order: Order { result >= net_gain(bets, seat, order) }
+
+  orders.list.map(order => gain(bets, seat, order)).max() else panic("there are 120 orders")
+}
+
 pub fn is_sure_thing(bundle: [Bet], seat: Seat) -> Bool {
   claim result == every order: Order { net_gain(bundle, seat, order) > 0 }
 

@@ -17,6 +17,7 @@ pub type Command =
 // What a player can do at a table.
 pub type Move =
   | look
+  | bets
   | robots(Int)
   | start
   | price(List<(Slot, Quote)>)
@@ -49,6 +50,7 @@ pub fn parse(line: [u8]) -> Command fails Refused {
     ["join", ..] => fail Refused { reason: "Write: join NAME, or join NAME TABLE." }
     ["leave"] => :leave
     ["look"] => :play(:look)
+    ["bets"] => :play(:bets)
     ["robots", ..] => :play(:robots(parse_robot_count(words[1..])))
     ["start"] => :play(:start)
     ["price", ..] => :play(:price(parse_quotes(words[1..])))

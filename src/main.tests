@@ -553,3 +553,31 @@ test "a shutdown during a game isn't taken for a mistake of the server's" with s
     }
   })
 }
+
+test "bets lists a player's side of each bet, until the race is settled" with scenarios {
+  with_server(() => {
+    expect send("cy", "join cy den\nbets").ends_with("! The game hasn't started. Type start.\n")
+    start_game(["ann", "bo"])
+    expect send("ann", "bets") == "You have no bets.\n"
+    _ = send("ann", "{prices(30, 40)}\nready")
+    board = send("bo", "{prices(50, 60)}\nready")
+    words = line_after("  A  ", board.cut_text("the hunt").1 else panic("there's no board"))
+
+    // Whoever goes first, Bo gets a turn and then Ann does. A pass out of turn is refused.
+    _ = send("ann", "pass")
+    _ = send("bo", "buy 2 a ann\nsubmit\npass")
+    expect send("bo", "bets")
+      == "  bought 2 A from ann at 40  ({words})\nWorst case: -80. Best case: +120.\n"
+
+    _ = send("ann", "buy a bo\nsubmit\npass")
+    _ = receive("bo")
+    anns_bets = "  sold 2 A to bo at 40      ({words})\n  bought 1 A from bo at 60  ({words})\n"
+      + "Worst case: -80. Best case: +20.\n"
+    expect send("ann", "bets") == anns_bets and receive("bo") == ""
+
+    _ = send("bo", "pass")
+    expect send("ann", "look\nbets").ends_with("The race is on.\n{anns_bets}")
+    _ = receive_until("ann", "They finish")
+    expect send("ann", "bets") == "You have no bets.\n"
+  })
+}

@@ -28,6 +28,7 @@ pub const help: Str = """
   sell 2 A to NAME    the same, for a bet that claim A is false
   clear               empty your slip
   submit, pass        end your turn, with or without the bundle on your slip
+  bets                list your standing bets, with your worst and best case
   rules               read how to play, and see the dice
   leave, quit         leave the table, or the server
 

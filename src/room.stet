@@ -151,6 +151,7 @@ pub fn Room.play(edit self, client: ClientId, move: Move) fails Refused {
   {
     match move {
       :look => @tell(seat, @scene(seat))
+      :bets => @tell(seat, @bets(seat))
       :robots(count) => @seat_robots(count)
       :start => @start()
       :price(quotes) => @post(seat, quotes)
@@ -438,6 +439,10 @@ fn Room.board(self) -> Text {
 }
 
 fn Room.slip(self, seat: Seat) -> Text { view.slip(@hunt().market, @names(), @hunt().slips[seat]) }
+
+fn Room.bets(self, seat: Seat) -> Text {
+  view.bets(@running().cards, @names(), @running().ledger.bets, seat)
+}
 
 fn Room.sheets(self) -> [Sheet] {
   :pricing(sheets) = @running().phase else panic("this is only called during the pricing")

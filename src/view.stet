@@ -1,6 +1,6 @@
 // Puts the game into words. `names` is by seat, and each result is whole lines unless it says not.
 import unicode
-import ./bet { Seat, max_tickets }
+import ./bet { Bet, Seat, max_tickets }
 import ./card { Card, hand_size }
 import ./finder { Find }
 import ./game { Game, Placed, Refusal, Sheet, round_count }
@@ -87,6 +87,30 @@ pub fn slip(market: Market, names: [Text], bundle: [Leg]) -> Text {
   }
 }
 
+// The bets that a player is on either side of, and the least and most that they can gain in all.
+pub fn bets(cards: [Card], names: [Text], standing: [Bet], seat: Seat) -> Text {
+  own = standing.filter(each => each.buyer == seat or each.seller == seat)
+  if own.is_empty() { return "You have no bets.\n" }
+
+  lines = columns(own.map(each => {
+    slot = cards.find(each.card) else panic("a bet is on one of its round's cards")
+    trade = if each.buyer == seat {
+      "bought {each.tickets} {letter(slot)} from {names[each.seller]}"
+    } else {
+      "sold {each.tickets} {letter(slot)} to {names[each.buyer]}"
+    }
+
+    ["{trade} at {each.price}", "({each.card})"]
+  }))
+
+  (worst, best) = (bet.worst_case(own, seat).gain, bet.best_gain(own, seat))
+  "{lines}Worst case: {signed(worst)}. Best case: {signed(best)}.\n"
+}
+
+fn signed(gain: Int) -> Text {
+  if gain > 0 { "+{gain}" } else { "{gain}" }
+}
+
 pub fn hunting_hint(rival: Str) -> Text {
   "Your turn. Fill your slip, as in: buy 2 A from {rival}, or sell B to {rival}.\n"
     + "Then submit, or else pass. "
@@ -144,8 +168,7 @@ pub fn results(cards: [Card], order: Order) -> Text {
 pub fn standings(names: [Text], before: [Int], after: [Int]) -> Text {
   var rows: List<List<Text>> = [["", "bets", "chips"]]
   for seat in List.filled_by(names.size, seat => seat).sorted_by(seat => -after[seat]) {
-    change = after[seat] - before[seat]
-    rows.push([names[seat], if change > 0 { "+{change}" } else { "{change}" }, "{after[seat]}"])
+    rows.push([names[seat], signed(after[seat] - before[seat]), "{after[seat]}"])
   }
 
   "\n" + columns(rows, [:left, :right, :right])

@@ -35,3 +35,23 @@ expect standings(["ann", "bo", "cy"], [500, 550, 500], [470, 550, 530]) == """
 
 expect winners(["ann", "bo"], [400, 600]) == "\nbo wins with 600 chips!\n"
 expect winners(["ann", "bo", "cy"], [600, 300, 600]) == "\nann and cy tie with 600 chips!\n"
+
+test "a player's bets leave out other people's, and are netted together" {
+  cards = [Card.wins(:fox), :wins(:hare)]
+  names: List<Text> = ["ann", "bo", "cy", "di"]
+  standing = [
+    Bet { card: cards[1], buyer: 0, seller: 1, price: 30, tickets: 3 },
+    Bet { card: cards[0], buyer: 1, seller: 2, price: 0, tickets: 1 },
+    Bet { card: cards[1], buyer: 2, seller: 0, price: 30, tickets: 3 },
+  ]
+
+  expect bets(cards, names, standing, 0) == """
+      bought 3 B from bo at 30  (hare wins)
+      sold 3 B to cy at 30      (hare wins)
+    Worst case: 0. Best case: 0.
+
+    """
+
+  expect bets(cards, names, standing, 1).ends_with("Worst case: -210. Best case: +190.\n")
+  expect bets(cards, names, standing, 3) == "You have no bets.\n"
+}
