@@ -11,6 +11,7 @@ pub type Command =
   | rules
   | quit
   | join(name: Name, table_name: Name)
+  | rejoin(name: Name, table_name: Name, key: Text)
   | leave
   | play(Move)
 
@@ -33,6 +34,9 @@ pub data Trade { side: Side, tickets: Tickets, slot: Slot, maker: Name }
 // Why a player's line had no effect, in words for that player.
 pub data Refused { reason: Text }
 
+// This doesn't say which of the three was wrong.
+pub const no_such_seat: Refused = Refused { reason: "No seat matches that name, table and key." }
+
 pub fn is_name(word: Str) -> Bool {
   1 <= word.size <= 12 and word[0].is_letter() and word.bytes.all(b => b is 'a'..='z' | '0'..='9')
 }
@@ -48,6 +52,10 @@ pub fn parse(line: [u8]) -> Command fails Refused {
     ["join", name] => :join(parse_name(name), "main")
     ["join", name, table_name] => :join(parse_name(name), parse_name(table_name))
     ["join", ..] => fail Refused { reason: "Write: join NAME, or join NAME TABLE." }
+    ["rejoin", name, table_name, key] => {
+      :rejoin(Name.of(name) else fail no_such_seat, Name.of(table_name) else fail no_such_seat, key)
+    }
+    ["rejoin", ..] => fail Refused { reason: "Write: rejoin NAME TABLE KEY." }
     ["leave"] => :leave
     ["look"] => :play(:look)
     ["bets"] => :play(:bets)

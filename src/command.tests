@@ -3,6 +3,16 @@ expect parse(" JOIN  Ann ") == :join("ann", "main")
 expect parse("join ann den2") == :join("ann", "den2")
 expect parse("join abcdefghijkl") == :join("abcdefghijkl", "main")
 
+expect parse("Rejoin Ann DEN 0A1b2C3d4E5f") == :rejoin("ann", "den", "0a1b2c3d4e5f")
+
+test "a rejoin needs three words, and an impossible name matches no seat" {
+  expect parse(each("rejoin", "rejoin ann key", "rejoin ann den key more")) fails Refused {
+    reason: "Write: rejoin NAME TABLE KEY.",
+  }
+
+  expect parse(each("rejoin 2ann den key", "rejoin ann d:n key")) fails no_such_seat
+}
+
 test "a name is short and plain" {
   name = each("abcdefghijklm", "2ann", "a:b", "a\u{1b}[2J", "zoë")
   expect parse("join {name}") fails Refused { .. }

@@ -2,7 +2,7 @@
 // A change runs on a draft, so one that's refused or panics leaves everything as it was.
 import shared_state { SharedState, Table, Tx, Visitor }
 import tasks
-import ./command { Move, Name, Refused }
+import ./command { Move, Name, Refused, no_such_seat }
 import ./room { ClientId, Room }
 
 const max_outbox_size = 64 << 10  // A client that falls further behind than this is disconnected.
@@ -61,12 +61,25 @@ pub fn Hall.take_outbox(edit self, client: ClientId) -> Outbox {
 }
 
 pub fn Hall.join(edit self, edit tx: Tx, client: ClientId, name: Name, table_name: Name) {
-  if @clients.at(client).table_name is not none {
-    fail Refused { reason: "You're already at a table. Type leave first." }
-  }
-
+  @assign_table(client, table_name)
   @rooms.get_or_insert(table_name, Room(table_name)).join(client, name)
-  @clients.at_to_edit(client).table_name = table_name
+  @deliver(edit tx, table_name)
+}
+
+pub fn Hall.rejoin(
+  edit self,
+  edit tx: Tx,
+  client: ClientId,
+  name: Name,
+  table_name: Name,
+  key: Str,
+) {
+  edit found = @rooms.get_to_edit(table_name) else fail no_such_seat
+  displaced = found.rejoin(client, name, key)
+
+  // This comes second so that a wrong key gets the same answer from anyone, seated or not.
+  @assign_table(client, table_name)
+  if displaced is some(other) { @clients.at_to_edit(other).table_name = none }
   @deliver(edit tx, table_name)
 }
 
@@ -103,6 +116,14 @@ pub fn Hall.call_off_game_of(edit self, edit tx: Tx, client: ClientId) {
 
 fn Hall.table_of(self, client: ClientId) -> Name fails Refused {
   @clients.at(client).table_name else fail Refused { reason: "Sit down first: join NAME." }
+}
+
+fn Hall.assign_table(edit self, client: ClientId, table_name: Name) fails Refused {
+  if @clients.at(client).table_name is not none {
+    fail Refused { reason: "You're already at a table. Type leave first." }
+  }
+
+  @clients.at_to_edit(client).table_name = table_name
 }
 
 fn Hall.unseat(edit self, edit tx: Tx, client: ClientId, table_name: Name) {

@@ -18,20 +18,32 @@ fn send(connection: Str, lines: Str) -> Text {
 
 fn receive(connection: Str) -> Text { write_bytes(connection, "", 200ms).bytes().utf8_lossy() }
 
+// The line that a player was told to type if they're cut off.
+fn way_back(reply: Str) -> Text { line_after("If you're cut off, type: ", reply) }
+
+// Puts KEY in place of the random key in the answer to a join.
+fn masked(reply: Str) -> Text { reply.replace(way_back(reply).last_bytes(12), "KEY") }
+
+// What only a newcomer is told.
+fn greeting(name: Str, table_name: Str) -> Text {
+  "If you're cut off, type: rejoin {name} {table_name} KEY\n{manual.lobby_hint}"
+}
+
 test "players see who comes and goes at their own table" with scenarios {
   with_server(() => {
     expect receive("ann") == manual.welcome
-    expect send("ann", "join Ann") == "ann sits down. At table main: ann.\n{manual.lobby_hint}"
-    expect send("cy", "join cy den").ends_with("At table den: cy.\n{manual.lobby_hint}")
-    expect send("bo", "join bo")
-      .ends_with("bo sits down. At table main: ann, bo.\n{manual.lobby_hint}")
+    expect masked(send("ann", "join Ann"))
+      == "ann sits down. At table main: ann.\n{greeting("ann", "main")}"
+    expect masked(send("cy", "join cy den")).ends_with("At table den: cy.\n{greeting("cy", "den")}")
+    expect masked(send("bo", "join bo"))
+      .ends_with("bo sits down. At table main: ann, bo.\n{greeting("bo", "main")}")
     expect receive("ann") == "bo sits down. At table main: ann, bo.\n"
 
     close("bo")
     expect receive("ann") == "bo leaves the table.\n"
     expect receive("cy") == ""
-    expect send("ann", "leave\njoin ann den")
-      .ends_with("At table den: cy, ann.\n{manual.lobby_hint}")
+    expect masked(send("ann", "leave\njoin ann den"))
+      .ends_with("At table den: cy, ann.\n{greeting("ann", "den")}")
   })
 }
 
@@ -516,7 +528,7 @@ test "a panic as a connection closes doesn't leave its seat taken" with scenario
     Bug.turn(on: false)
     close("ann")
     wait(1h)
-    expect send("bo", "join bo").ends_with("At table main: bo.\n{manual.lobby_hint}")
+    expect masked(send("bo", "join bo")).ends_with("At table main: bo.\n{greeting("bo", "main")}")
   })
 }
 
@@ -579,5 +591,65 @@ test "bets lists a player's side of each bet, until the race is settled" with sc
     expect send("ann", "look\nbets").ends_with("The race is on.\n{anns_bets}")
     _ = receive_until("ann", "They finish")
     expect send("ann", "bets") == "You have no bets.\n"
+  })
+}
+
+const no_match = "! No seat matches that name, table and key.\n"
+const taken_back = "Your seat was taken back from another connection.\n"
+
+// Starts a game for Ann and Bo at table den, and returns the lines that they'd rejoin with.
+fn start_at_den() -> (Text, Text) {
+  lines = (way_back(send("ann", "join ann den")), way_back(send("bo", "join bo den")))
+  _ = send("ann", "start")
+  _ = receive("bo")
+  lines
+}
+
+test "a key takes its seat from a connection that's still open" with scenarios {
+  with_server(() => {
+    (anns_line, _) = start_at_den()
+    seen = send("ann2", anns_line.upper_ascii())
+    expect seen.starts_with("{manual.welcome}ann is back.\n\n== Round 1 of 3: post your prices")
+    expect seen.ends_with("240 seconds left.\nYou have no bets.\n")
+    expect receive("ann") == taken_back
+    expect send("ann", "look") == "! Sit down first: join NAME.\n"
+
+    close("ann")
+    wait(100s)
+    expect receive("bo") == "ann is back.\n"
+    expect send("ann2", "{prices(1, 2)}\nready").ends_with("ann is ready.\n")
+  })
+}
+
+test "a key works outside a game, but not from a seat or once its own is freed" with scenarios {
+  with_server(() => {
+    anns_line = way_back(send("ann", "join ann den"))
+    _ = send("bo", "join bo den\nrobots 1")
+    _ = receive("ann")
+    for name in ["ann", "bo"] {
+      expect send(name, anns_line) == "! You're already at a table. Type leave first.\n"
+      expect send(name, anns_line.replace(" ann ", " aesop ")) == no_match
+    }
+
+    expect send("ann2", anns_line)
+      == "{manual.welcome}ann is back.\nAt table den: ann, bo, aesop.\n"
+    expect receive("ann") == taken_back
+    close("ann2")
+    wait(1s)
+    expect receive("bo") == "ann is back.\nann leaves the table.\n"
+    expect send("ann", anns_line) == no_match
+    expect way_back(send("ann", "join ann den")) != anns_line
+    expect send("ann3", anns_line).ends_with(no_match)
+  })
+}
+
+test "of the connections that use a key at once, just one is left with the seat" with scenarios {
+  with_server(() => {
+    (anns_line, _) = start_at_den()
+    _ = simulate(only: [], () => tasks.map_index(4, i => send("ann{i}", anns_line)))
+    answers = ["ann", "ann0", "ann1", "ann2", "ann3"].map(name => send(name, "bets"))
+    expect answers.count(answer => answer == "You have no bets.\n") == 1
+    expect answers.count(answer => answer.ends_with("! Sit down first: join NAME.\n")) == 4
+    expect receive("bo") == "ann is back.\n".repeat(4)
   })
 }

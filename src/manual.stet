@@ -19,6 +19,8 @@ pub const lobby_hint: Str =
 
 pub const help: Str = """
   join NAME [TABLE]   sit down, at table main unless you name another
+  rejoin NAME TABLE KEY
+                      take your seat back, with the key that join gave you
   robots 2            set how many computer players sit at the table
   start               begin a game, with 2 to 6 at the table
   look                see the claims, the prices and the time that's left

@@ -4,13 +4,14 @@ part secrecy
 import random { Rng }
 import rate_limit { Bucket, BucketLimit }
 import ./bet { Seat }
-import ./command { Move, Name, Refused, Trade }
+import ./command { Move, Name, Refused, Trade, no_such_seat }
 import ./finder
 import ./game { Game, Hunt, Sheet }
 import ./manual
 import ./market { Leg, Offer, Quote, Slot }
 import ./race { Race }
 import ./robot
+import ./seat_key { SeatKey }
 import ./view
 
 const max_seats = 6
@@ -24,6 +25,9 @@ const results_time = 8s
 // the others more than they can read. Leaving needs none, since it takes a join to leave again.
 const seating_pace = BucketLimit { n: 1, per: 1s, burst: 30 }
 
+// A return is announced too. Each seat has its own limit, so that nobody else can use it up.
+const rejoining_pace = BucketLimit { n: 1, per: 1s, burst: 5 }
+
 pub type ClientId = Int
 
 // Text to send to a client, in whole lines.
@@ -33,7 +37,20 @@ pub data Notice { client: ClientId, text: Text }
 // robot plays it for them.
 type Occupant = person(ClientId) | robot | departed
 
-data Player { name: Name, occupant: Occupant }
+data Player {
+  name: Name,
+  occupant: Occupant,
+  key: SeatKey?,  // A robot's own seat has none.
+  rejoins: Bucket,
+}
+
+fn Player.new(name: Name, occupant: Occupant, take key: SeatKey?) -> Player {
+  Player { name, occupant, key, rejoins: Bucket.full(rejoining_pace, Clock.monotonic()) }
+}
+
+fn Player.answers_to(self, name: Name, guess: Str) -> Bool {
+  @name == name and @key is some(key) and key.matches(guess)
+}
 
 fn Player.is_person(self) -> Bool { @occupant is :person(_) }
 
@@ -42,8 +59,9 @@ pub type Room {
   seating_changes: Bucket,
   players: List<Player> = [],  // by seat
   game: Game? = none,
-  deadline: MonotonicTime? = none,  // when the game moves on by itself
-  rolls_shown: Int = 0,             // of the race that's being run
+  deadline: MonotonicTime? = none,    // when the game moves on by itself
+  turn_began: MonotonicTime? = none,  // for the latest turn
+  rolls_shown: Int = 0,               // of the race that's being run
   notices: List<Notice> = [],
 }
   // Nothing that a player does can buy time. Only a new stage of the game gets a later deadline.
@@ -82,8 +100,10 @@ pub fn Room.join(edit self, client: ClientId, name: Name) fails Refused {
 
   if @names().has(name) { fail Refused { reason: "That name is taken at this table." } }
   @count_seating_change()
-  @players.push(Player { name, occupant: :person(client) })
+  key = SeatKey()
+  @players.push(Player(name, :person(client), key))
   @announce("{name} sits down. {@seating()}")
+  @tell(@players.size - 1, "If you're cut off, type: rejoin {name} {@name} {key.text}\n")
   @tell(@players.size - 1, manual.lobby_hint)
 }
 
@@ -117,6 +137,25 @@ pub fn Room.leave(edit self, client: ClientId) {
     @price_for_robots()
     @begin_hunt_if_ready()
   }
+}
+
+// Gives a person their seat back. Returns the client who had it, if one still did.
+pub fn Room.rejoin(edit self, client: ClientId, name: Name, key: Str) -> ClientId? fails Refused {
+  seat = @players.find_where(player => player.answers_to(name, key)) else fail no_such_seat
+  if @players[seat].rejoins.try_take(rejoining_pace, Clock.monotonic()) is :wait(_) {
+    fail Refused { reason: "That seat is being taken back too often. Try again soon." }
+  }
+
+  @tell(seat, "Your seat was taken back from another connection.\n")
+  previous = replace(edit @players[seat].occupant, :person(client))
+
+  // A robot that had their turn would have moved sooner.
+  if @game is some(current) and current.hunter() == seat { @deadline = @turn_limit() }
+
+  @announce("{name} is back.\n")
+  @tell(seat, @scene(seat))
+  if @game is not none { @tell(seat, @bets(seat)) }
+  if previous is :person(displaced) { displaced } else { none }
 }
 
 // If this fails, the caller has to discard the room's changes.
@@ -238,7 +277,7 @@ fn Room.seat_robots(edit self, count: Int) fails Refused {
   @count_seating_change()
   @players.retain(player => player.is_person())
   free_names = robot.names.filter(name => not @players.any(player => player.name == name))
-  for name in free_names[..count] { @players.push(Player { name, occupant: :robot }) }
+  for name in free_names[..count] { @players.push(Player(name, :robot, key: none)) }
   @announce(@seating())
 }
 
@@ -334,7 +373,9 @@ fn Room.begin_turn(edit self) {
     and (after == before or before.stage().is_before(after.stage()))
 
   hunter = @running().hunter() else return @begin_race()
-  @allow(if @players[hunter].is_person() { turn_time } else { robot_time })
+  now = Clock.monotonic()
+  @turn_began = now
+  @deadline = now + if @players[hunter].is_person() { turn_time } else { robot_time }
   for seat in 0..@players.size {
     // The hunter has only just seen the board, unless a bundle has changed it.
     has_changed = seat == hunter and not @hunt().market.taken.is_empty()
@@ -469,6 +510,10 @@ fn Room.allow(edit self, time: Duration) { @deadline = Clock.monotonic() + time 
 
 fn Room.allow_at_most(edit self, time: Duration) {
   @deadline = min(@due_at(), Clock.monotonic() + time)
+}
+
+fn Room.turn_limit(self) -> MonotonicTime {
+  (@turn_began else panic("this is only called during a turn")) + turn_time
 }
 
 fn Room.due_at(self) -> MonotonicTime { @deadline else panic("a game always has a deadline") }

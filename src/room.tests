@@ -388,3 +388,60 @@ test "a table's seats can change 30 times at once and then once a second, but an
   room.send(0, "start")
   expect room.names() == ["ann", "bo", "aesop", "di"]
 }
+
+fn Room.key_of(self, seat: Seat) -> Text { @players[seat].key?.text else panic("it's a robot's") }
+
+// The person comes back under the id that they had before.
+fn Room.come_back(edit self, seat: Seat) { _ = @rejoin(seat, people[seat], @key_of(seat)) }
+
+test "someone who leaves and returns in their turn has until 2 minutes after it began" {
+  var room = new_game()
+  room.advance()
+  (hunter, next, began) = (room.hunt().turns[0], room.hunt().turns[1], Clock.monotonic())
+  room.send(hunter, "buy a {people[next]}")
+  _ = tasks.sleep(10s)
+  room.leave(hunter)
+  _ = tasks.sleep(1s)
+  room.come_back(hunter)
+  expect room.deadline == began + 120s
+  expect text_for(hunter, room.take_notices()).ends_with("109 seconds left.\nYou have no bets.\n")
+
+  // The same goes for a turn that began as a robot's. A rival's return adds nothing to that.
+  room.leave(next)
+  _ = tasks.sleep(109s)
+  room.advance()
+  room.come_back(hunter)
+  expect room.running().ledger.bets.is_empty() and room.deadline == began + 122s
+  _ = tasks.sleep(1s)
+  room.come_back(next)
+  expect room.deadline == began + 240s
+}
+
+test "prices that a robot made final stand, and it doesn't price the next round" {
+  var room = new_game()
+  room.leave(0)
+  sheet = room.sheets()[0]
+  room.come_back(0)
+  expect room.sheets()[0] == sheet
+  expect room.send(0, "price a 1 2") fails Refused { reason: "Your prices are final." }
+  while room.running().round == 1 { room.advance() }
+  expect room.sheets()[0] == Sheet {} and room.running().ledger.chips == [500, 500, 500]
+}
+
+test "a seat takes 5 rejoins at once and then one a second, whatever others do" {
+  var room = Room("den")
+  for client, name in people { room.join(client, name) }
+  for _ in 0..27 { room.send(1, "robots 1") }
+  for _ in 0..5 {
+    room.come_back(1)
+    expect room.rejoin(9, "ann", room.key_of(1)) fails no_such_seat
+  }
+
+  too_often = Refused { reason: "That seat is being taken back too often. Try again soon." }
+  for _ in 0..5 { room.come_back(0) }
+  expect room.come_back(0) fails too_often
+  expect room.rejoin(9, "ann", room.key_of(1)) fails no_such_seat
+  _ = tasks.sleep(1s)
+  room.come_back(0)
+  expect room.come_back(0) fails too_often
+}

@@ -68,6 +68,7 @@ fn run(edit state: Hall, edit tx: Tx, client: ClientId, request: Command) {
     :help => state.tell(edit tx, client, manual.help)
     :rules => state.tell(edit tx, client, manual.rules)
     :join(name, table_name) => state.join(edit tx, client, name, table_name)
+    :rejoin(name, table_name, key) => state.rejoin(edit tx, client, name, table_name, key)
     :leave => state.leave(edit tx, client)
     :play(move) => state.play(edit tx, client, move)
   }
