@@ -69,8 +69,8 @@ The `rules` and `help` pages (src/manual.stet) give the stakes, the dice and the
   without bonuses.
 - A robot moves 2 seconds into its turn. If it takes over a turn, it moves 2 seconds later or at that
   turn's deadline, whichever is sooner.
-- A bug in the server at a deadline, or as a player leaves, calls off that table's game. One in a
-  player's move closes their connection.
+- A bug in the server at a deadline, or as a hold or a connection ends, calls off that table's game.
+  One in a player's move or `leave` closes their connection, so their seat is held.
 - Commands, names and keys ignore case. A name is a letter and then up to 11 letters or digits.
 - A refused line is answered with `!` and the reason, and changes nothing.
 - A connection is closed after a line of over 512 bytes, after 30 silent minutes, once 64 KB is

@@ -15,7 +15,9 @@ pub data Outbox { text: Text = "", is_last: Bool = false }
 
 data Client { outbox: Outbox = Outbox {}, table_name: Name? = none }
 
-// A table only lasts while a client sits at it, so the limit on connections bounds both.
+// Whether a client asked to go, by `leave` or `quit`.
+pub type Parting = chosen | cut_off
+
 pub type Hall {
   clients: Table<ClientId, Client> = Table(),
   rooms: Table<Name, Room> = Table(),
@@ -40,9 +42,12 @@ pub fn Hall.connect(edit self) -> ClientId {
 }
 
 // This is safe to repeat, since a cleanup that's interrupted starts again.
-pub fn Hall.disconnect(edit self, edit tx: Tx, client: ClientId) {
+pub fn Hall.disconnect(edit self, edit tx: Tx, client: ClientId, parting: Parting) {
   if not @clients.has(client) { return }
-  if @clients.at(client).table_name is some(table_name) { @unseat(edit tx, client, table_name) }
+  if @clients.at(client).table_name is some(table_name) {
+    @unseat(edit tx, client, table_name, parting)
+  }
+
   @clients.remove(client)
 }
 
@@ -84,7 +89,7 @@ pub fn Hall.rejoin(
 }
 
 pub fn Hall.leave(edit self, edit tx: Tx, client: ClientId) {
-  @unseat(edit tx, client, @table_of(client))
+  @unseat(edit tx, client, @table_of(client), :chosen)
 }
 
 pub fn Hall.play(edit self, edit tx: Tx, client: ClientId, move: Move) {
@@ -94,20 +99,24 @@ pub fn Hall.play(edit self, edit tx: Tx, client: ClientId, move: Move) {
 }
 
 pub fn Hall.due_tables(self, now: MonotonicTime) -> List<Name> {
-  @rooms.keys_where((_, each) => each.is_due(now))
+  @rooms.keys_where((_, each) => each.is_due(now) or each.has_lapsed_hold(now))
 }
 
 // A player may have acted or left since the table was found to be due, so this asks again.
 pub fn Hall.advance(edit self, edit tx: Tx, table_name: Name) {
   edit found = @rooms.get_to_edit(table_name) else return
-  if found.is_due(Clock.monotonic()) { found.advance() }
+  now = Clock.monotonic()
+  while found.has_lapsed_hold(now) { found.end_hold(now) }
+  if found.is_due(now) { found.advance() }
   @deliver(edit tx, table_name)
+  @close_if_deserted(table_name)
 }
 
 pub fn Hall.call_off(edit self, edit tx: Tx, table_name: Name) {
   edit found = @rooms.get_to_edit(table_name) else return
   found.end_game("The server made a mistake, and this game is called off. Sorry.\n")
   @deliver(edit tx, table_name)
+  @close_if_deserted(table_name)
 }
 
 pub fn Hall.call_off_game_of(edit self, edit tx: Tx, client: ClientId) {
@@ -126,10 +135,18 @@ fn Hall.assign_table(edit self, client: ClientId, table_name: Name) fails Refuse
   @clients.at_to_edit(client).table_name = table_name
 }
 
-fn Hall.unseat(edit self, edit tx: Tx, client: ClientId, table_name: Name) {
-  @rooms.at_to_edit(table_name).leave(client)
+fn Hall.unseat(edit self, edit tx: Tx, client: ClientId, table_name: Name, parting: Parting) {
+  match parting {
+    :chosen => @rooms.at_to_edit(table_name).leave(client)
+    :cut_off => @rooms.at_to_edit(table_name).cut_off(client)
+  }
+
   @clients.at_to_edit(client).table_name = none
   @deliver(edit tx, table_name)
+  @close_if_deserted(table_name)
+}
+
+fn Hall.close_if_deserted(edit self, table_name: Name) {
   if @rooms.at(table_name).is_deserted() { @rooms.remove(table_name) }
 }
 

@@ -23,7 +23,7 @@ test "a table that isn't due, or has closed, is left alone" {
   state.advance(edit tx, "den")
   expect not state.has_output(client)
 
-  for _ in 0..2 { state.disconnect(edit tx, client) }
+  for _ in 0..2 { state.disconnect(edit tx, client, :chosen) }
   state.advance(edit tx, "den")
   state.call_off(edit tx, "den")
   expect state.rooms.is_empty() and state.clients.is_empty()
@@ -39,4 +39,43 @@ test "an outbox holds 64 KB, and then only a goodbye" {
   for text in [full, "y", "z"] { state.tell(edit tx, client, text) }
   expect state.take_outbox(client)
     == Outbox { text: "{full}You fell too far behind. Goodbye.\n", is_last: true }
+}
+
+// Starts a game against a robot. Returns its client and their key.
+fn Hall.start_solo(edit self, edit tx: Tx, table_name: Name) -> (ClientId, Text) {
+  client = @connect()
+  @join(edit tx, client, "ann", table_name)
+  for move in [Move.robots(1), :start] { @play(edit tx, client, move) }
+  (client, key_in(@take_outbox(client).text))
+}
+
+fn key_in(text: Str) -> Text {
+  line = text.lines().first_where(each => each.contains("rejoin")) else panic("no key in {text}")
+  line.last_bytes(12)
+}
+
+test "a table closes if its game is called off while everyone is held" {
+  var state = Hall {}, tx = Tx.for_test()
+  (client, _) = state.start_solo(edit tx, "den")
+  state.disconnect(edit tx, client, :cut_off)
+  state.call_off(edit tx, "den")
+  expect state.rooms.is_empty()
+}
+
+test "a hold and a deadline that are noticed together take effect in their own order" {
+  (drop_time, is_held_to_the_end) = each((149_999ms, false), (150s, true), (150_001ms, true))
+  var state = Hall {}, tx = Tx.for_test()
+  (ann, bo) = (state.connect(), state.connect())
+  state.join(edit tx, ann, "ann", "den")
+  state.join(edit tx, bo, "bo", "den")
+  state.play(edit tx, ann, :start)
+  _ = tasks.sleep(drop_time)
+  state.disconnect(edit tx, ann, :cut_off)
+  _ = state.take_outbox(bo)
+
+  _ = tasks.sleep(91s)
+  for _ in 0..2 { state.advance(edit tx, "den") }
+  seen = state.take_outbox(bo).text
+  expect seen.contains("ann leaves the table.") and seen.contains("the hunt")
+  expect seen.starts_with("\n== Round 1 of 3: the hunt") == is_held_to_the_end
 }

@@ -109,9 +109,9 @@ test "a game needs two players, and nobody can join it late" with scenarios {
     expect send("ann", "start").ends_with("240 seconds left.\n! The game has already started.\n")
     expect send("cy", "join cy").contains("! That table is in a game.")
 
-    // The table goes when its last player does.
+    // The table goes when its last hold runs out.
     for name in ["ann", "bo"] { close(name) }
-    wait(1s)
+    wait(91s)
     expect send("cy", "join cy").starts_with("cy sits down. At table main: cy.\n")
   })
 }
@@ -309,6 +309,8 @@ test "a robot takes over from a player who leaves, until the game ends" with sce
     _ = send("ann", "{prices(0, 0)}\nready")
     _ = send("bo", "price a 71 77")
     close("bo")
+    expect receive("ann") == "bo is cut off. Their seat is held for 90 seconds.\n"
+    wait(91s)
     board = receive("ann")
     expect board.starts_with("bo leaves the table. A robot plays on for them.\n")
     expect line_after("  bo ", board).words().get(1) == "71/77"
@@ -471,6 +473,8 @@ test "a panic in a move costs only its sender's connection" with scenarios, Bug 
     Bug.turn(on: true)
     expect write_bytes(lap[0], "pass\n", 200ms).is_closed()
     Bug.turn(on: false)
+    expect receive(lap[1]) == "{lap[0]} is cut off. Their seat is held for 90 seconds.\n"
+    wait(91s)
     expect receive(lap[1]) == "{lap[0]} leaves the table. A robot plays on for them.\n"
     _ = receive_until(lap[1], "They finish")
   })
@@ -520,11 +524,11 @@ test "a stranger's flood of lines can't get a player dropped for falling behind"
 }
 
 test "a panic as a connection closes doesn't leave its seat taken" with scenarios, Bug = Switch {} {
-  with_buggy_server(panics: 2, () => {
+  with_buggy_server(() => {
     start_game(["ann", "bo"])
     Bug.turn(on: true)
     close("bo")
-    wait(1s)
+    wait(91s)
     Bug.turn(on: false)
     close("ann")
     wait(1h)
@@ -543,9 +547,15 @@ test "however someone goes, a panic in their leaving frees the seat and ends onl
     if last_line != "" { _ = send("bo", last_line) }
     close("bo")
     wait(1s)
-    expect receive("ann")
-      == "The server made a mistake, and this game is called off. Sorry.\n"
-        + "At table main: ann, bo.\nType start to play again.\nbo leaves the table.\n"
+    apology = "The server made a mistake, and this game is called off. Sorry.\n"
+    if last_line == "quit" {
+      expect receive("ann")
+        == "{apology}At table main: ann, bo.\nType start to play again.\nbo leaves the table.\n"
+    } else {
+      expect receive("ann") == "bo is cut off. Their seat is held for 90 seconds.\n"
+      wait(90s)
+      expect receive("ann") == "{apology}At table main: ann.\nType start to play again.\n"
+    }
 
     Bug.turn(on: false)
     expect receive("cy") == "" and send("cy", "look").contains("Round 1 of 3: post")
@@ -651,5 +661,178 @@ test "of the connections that use a key at once, just one is left with the seat"
     expect answers.count(answer => answer == "You have no bets.\n") == 1
     expect answers.count(answer => answer.ends_with("! Sit down first: join NAME.\n")) == 4
     expect receive("bo") == "ann is back.\n".repeat(4)
+  })
+}
+
+const ann_is_cut_off = "ann is cut off. Their seat is held for 90 seconds.\n"
+const ann_leaves = "ann leaves the table. A robot plays on for them.\n"
+
+// Waits until that long after `start`, which is a checkpoint's time.
+fn wait_until(start: Int, time: Duration) { wait(time - Duration.from_ms(checkpoint().at - start)) }
+
+// Expects silence until just before that long after `start`, and returns what then arrives.
+fn receive_at(connection: Str, start: Int, time: Duration) -> Text {
+  wait_until(start, time - 700ms)
+  expect receive(connection) == ""
+  wait_until(start, time + 500ms)
+  receive(connection)
+}
+
+// Ann prices A and drops after 10 seconds, and Bo gets ready. Returns her line and when they began.
+fn drop_while_pricing() -> (Text, Int) {
+  (anns_line, _) = start_at_den()
+  start = checkpoint().at
+  _ = send("ann", "price A 30 40")
+  wait_until(start, 10s)
+  close("ann")
+  expect receive("bo") == ann_is_cut_off
+  expect send("bo", "{prices(0, 0)}\nready").ends_with("bo is ready.\n")
+  (anns_line, start)
+}
+
+test "a player who is cut off while pricing comes back to their own prices" with scenarios {
+  with_server(() => {
+    (anns_line, start) = drop_while_pricing()
+    wait_until(start, 60s)
+    seen = send("ann", anns_line.upper_ascii())
+    expect seen.contains("ann is back.\n") and receive("bo") == "ann is back.\n"
+    expect line_after("  A  ", seen).words().list().last_items(2) == ["30", "40"]
+    expect seen.count("?\n") == 4 and seen.ends_with(" 180 seconds left.\nYou have no bets.\n")
+
+    expect receive_at("bo", start, 100s) == "" and receive("ann") == ""
+    expect send("ann", "{prices(71, 77)}\nready").contains("71/77  71/77  71/77  71/77  71/77")
+  })
+}
+
+test "a robot plays on once a hold runs out, until its person is back" with scenarios {
+  with_server(() => {
+    (anns_line, start) = drop_while_pricing()
+    var seen = receive_at("bo", start, 100s)
+    expect seen.starts_with(ann_leaves) and line_after("  ann ", seen).words().get(1) == "30/40"
+
+    // A robot that goes first can't resist Bo's free tickets.
+    has_robot_moved = not seen.contains("Your turn.")
+    if has_robot_moved { seen = receive_until("bo", "Your turn.") }
+    expect send("ann", anns_line).contains(
+      if has_robot_moved { "  bought {line_after("  buy ", seen)}" } else { "You have no bets." }
+    )
+
+    _ = send("bo", "pass\npass")
+    expect receive_at("bo", checkpoint().at, 2m).starts_with("ann runs out of time.\n")
+  })
+}
+
+// Begins Ann's first turn, and puts a bet on her slip. Returns her line and when the turn began.
+fn begin_anns_turn() -> (Text, Int) {
+  (anns_line, _) = start_at_den()
+  _ = send("ann", "{prices(30, 40)}\nready")
+  _ = send("bo", "{prices(0, 0)}\nready\npass")
+  start = checkpoint().at
+  _ = send("ann", "buy 3 a bo")
+  (anns_line, start)
+}
+
+test "a robot moves 2 seconds after a hold runs out in its person's turn" with scenarios {
+  with_server(() => {
+    (anns_line, start) = begin_anns_turn()
+    wait_until(start, 10s)
+    close("ann")
+    expect receive("bo") == ann_is_cut_off
+    expect receive_at("bo", start, 100s) == ann_leaves
+    seen = receive_at("bo", start, 102s)
+    expect seen.starts_with("ann places a bundle:\n  buy 1 ")
+    expect send("ann", anns_line).contains("  bought {line_after("  buy ", seen)}\nWorst case: 0.")
+  })
+}
+
+test "a turn that ends during a hold is passed, and its slip is kept" with scenarios {
+  with_server(() => {
+    (anns_line, start) = begin_anns_turn()
+    wait_until(start, 60s)
+    close("ann")
+    expect receive("bo") == ann_is_cut_off
+    expect receive_at("bo", start, 120s).starts_with("ann runs out of time.\n")
+    wait_until(start, 130s)
+    seen = send("ann", anns_line)
+    expect seen.contains("Your slip:\n  buy 3 A from bo") and seen.ends_with("You have no bets.\n")
+  })
+}
+
+test "leave hands over at once, but a drop after coming back is held afresh" with scenarios {
+  with_server(() => {
+    (anns_line, start) = begin_anns_turn()
+    wait_until(start, 10s)
+    expect send("ann", "leave") == ann_leaves
+    wait_until(start, 11s)
+    _ = send("ann", anns_line)
+    close("ann")
+    wait_until(start, 50s)
+    _ = send("ann", "{anns_line}\n{"x".repeat(513)}")
+    expect receive("bo") == ann_leaves + "ann is back.\n{ann_is_cut_off}".repeat(2)
+    expect receive_at("bo", start, 120s).starts_with("ann runs out of time.\n")
+    expect receive_at("bo", start, 140s) == ann_leaves
+  })
+}
+
+test "neither a stranger's guesses nor a rival's rejoins keep a player out" with scenarios {
+  set_time_limit(120s)
+  with_server(() => {
+    (anns_line, bos_line) = start_at_den()
+    close("ann")
+    _ = receive("bo")
+    guesses = List.filled_by(1000, i => "rejoin ann den {i.zero_pad(12)}") + [
+      bos_line.replace(" bo ", " ann "),
+      anns_line.replace(" ann ", " cy "),
+      anns_line.replace(" den ", " attic "),
+    ]
+
+    expect send("eve", guesses.join("\n")) == manual.welcome + no_match.repeat(1003)
+    expect receive("bo") == ""
+
+    for i in 1..=5 { expect send("bo{i}", bos_line).contains("bo is back.\n") }
+    expect send("bo6", bos_line).contains("! That seat is being taken back too often.")
+    expect send("ann", anns_line).contains("ann is back.\n")
+    expect send("bo5", "bets") == "ann is back.\nYou have no bets.\n"
+    expect send("bo6", "bets") == "! Sit down first: join NAME.\n"
+  })
+}
+
+test "a game against robots is kept just while its seat is held" with scenarios {
+  (last_line, time_away, is_kept) = each(("", 80s, true), ("", 100s, false), ("quit", 0s, false))
+  with_server(() => {
+    cys_line = way_back(send("cy", "join cy solo\nrobots 2\nstart\n{last_line}"))
+    close("cy")
+    wait(time_away)
+    (di_sees, cy_sees) = (send("di", "join di solo"), send("cy", cys_line))
+    if is_kept {
+      expect di_sees.contains("! That table is in a game.") and cy_sees.contains("cy is back.\n")
+    } else {
+      expect di_sees.contains("At table solo: di.\n") and cy_sees.ends_with(no_match)
+    }
+  })
+}
+
+test "a game's end frees a held seat, and the others' keys last" with scenarios {
+  set_time_limit(120s)
+  with_server(() => {
+    (anns_line, bos_line) = start_at_den()
+    for round in 1..=3 {
+      if round > 1 { _ = receive_until("bo", "Round {round} of 3: post") }
+      for name in ["ann", "bo"] { _ = send(name, "{prices(40, 40)}\nready") }
+      if round == 3 { _ = send("ann", "buy a bo") }
+      for _ in 0..3 {
+        for name in ["ann", "bo"] { _ = send(name, "submit\npass") }
+      }
+    }
+
+    expect send("ann", "look").ends_with("The race is on.\n")
+    close("ann")
+    seen = receive_until("bo", "play again")
+    winner = if seen.contains("  A  TRUE") { "ann wins with 560" } else { "bo wins with 540" }
+    expect seen.ends_with("{winner} chips!\nAt table den: bo.\nType start to play again.\n")
+
+    expect send("ann", anns_line).ends_with(no_match)
+    expect way_back(send("ann", "join ann den\nstart")) != anns_line
+    expect send("bo2", bos_line).contains("bo is back.\n\n== Round 1 of 3")
   })
 }

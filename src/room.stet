@@ -17,6 +17,7 @@ import ./view
 const max_seats = 6
 const pricing_time = 4m
 const turn_time = 2m
+const hold_time = 90s
 const robot_time = 2s
 const picture_time = 2s
 const results_time = 8s
@@ -34,8 +35,8 @@ pub type ClientId = Int
 pub data Notice { client: ClientId, text: Text }
 
 // Someone who leaves during a game keeps their seat until it ends, since their bets stand. A
-// robot plays it for them.
-type Occupant = person(ClientId) | robot | departed
+// robot plays it for them. If they were cut off, it's first held for a while.
+type Occupant = person(ClientId) | held(until: MonotonicTime) | robot | departed
 
 data Player {
   name: Name,
@@ -52,7 +53,8 @@ fn Player.answers_to(self, name: Name, guess: Str) -> Bool {
   @name == name and @key is some(key) and key.matches(guess)
 }
 
-fn Player.is_person(self) -> Bool { @occupant is :person(_) }
+// The game treats a held seat as a silent person.
+fn Player.is_person(self) -> Bool { @occupant is :person(_) | :held(_) }
 
 pub type Room {
   name: Name,
@@ -130,6 +132,34 @@ pub fn Room.leave(edit self, client: ClientId) {
     return
   }
 
+  @hand_to_robot(seat)
+}
+
+// The client's connection has ended, and they didn't ask to go.
+pub fn Room.cut_off(edit self, client: ClientId) {
+  if @game is none { return @leave(client) }
+  seat = @seat_of(client)
+  @players[seat].occupant = :held(Clock.monotonic() + hold_time)
+  name = @players[seat].name
+  @announce("{name} is cut off. Their seat is held for {hold_time.seconds()} seconds.\n")
+}
+
+pub fn Room.has_lapsed_hold(self, now: MonotonicTime) -> Bool { @lapsed_hold(now) is not none }
+
+// A deadline that came first has to be acted on first, however late the server gets to it.
+// Otherwise a robot would move in a stage that ended while the seat was still held.
+fn Room.lapsed_hold(self, now: MonotonicTime) -> Seat? {
+  @players.find_where(player => {
+    player.occupant is :held(until) and until <= now and not @is_due(until)
+  })
+}
+
+// Ends one hold that has run out, if there is one.
+pub fn Room.end_hold(edit self, now: MonotonicTime) {
+  if @lapsed_hold(now) is some(seat) { @hand_to_robot(seat) }
+}
+
+fn Room.hand_to_robot(edit self, seat: Seat) {
   @announce("{@players[seat].name} leaves the table. A robot plays on for them.\n")
   @players[seat].occupant = :departed
   if @running().hunter() == seat { @allow_at_most(robot_time) }
@@ -237,7 +267,7 @@ pub fn Room.advance(edit self) {
 pub fn Room.end_game(edit self, last_words: Str) {
   @game = none
   @deadline = none
-  @players.retain(player => player.occupant is not :departed)
+  @players.retain(player => player.occupant is :person(_) | :robot)
   @announce("{last_words}{@seating()}Type start to play again.\n")
 }
 

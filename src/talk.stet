@@ -4,7 +4,7 @@ import shared_state { Tx }
 import tasks
 import server/listener
 import ./command { Command }
-import ./hall { Hall, Shared }
+import ./hall { Hall, Parting, Shared }
 import ./manual
 import ./room { ClientId }
 
@@ -18,20 +18,20 @@ pub const options: listener.Options = listener.Options {
   limits: tasks.Limits { cpu: :per_slice(10s), memory: 4 << 20 },
 }
 
-// However the connection ends, its Visit is dropped, and that frees the client's seat.
-unique type Visit { client: ClientId } cleanup disconnect(client)
+// However the connection ends, its Visit is dropped, and that frees or holds the client's seat.
+unique type Visit { client: ClientId } cleanup disconnect(client, :cut_off)
 
 // If a bug stops the client from leaving their game, that game ends so that they can.
-fn disconnect(client: ClientId) {
+fn disconnect(client: ClientId, parting: Parting) {
   tasks.isolated(() => {
-    shared_state.change(Shared, (state, tx) => state.disconnect(edit tx, client))
+    shared_state.change(Shared, (state, tx) => state.disconnect(edit tx, client, parting))
   }) catch why {
     if why.reason is :panic {
       Log.line("a client couldn't leave their game: {why}")
       shared_state.change(Shared, (state, tx) => state.call_off_game_of(edit tx, client))
     }
 
-    shared_state.change(Shared, (state, tx) => state.disconnect(edit tx, client))
+    shared_state.change(Shared, (state, tx) => state.disconnect(edit tx, client, parting))
   }
 }
 
@@ -53,7 +53,11 @@ pub fn handle_connection(edit connection: listener.Connection) {
     // People make typing mistakes, so a bad line doesn't cost them their seat.
     {
       request = command.parse(line)
-      if request is :quit { return connection.send("Goodbye.\n") }
+      if request is :quit {
+        disconnect(visit.client, :chosen)
+        return connection.send("Goodbye.\n")
+      }
+
       shared_state.change(Shared, (state, tx) => run(edit state, edit tx, visit.client, request))
     } catch command.Refused(refused) {
       reply = "! {refused.reason}\n"
