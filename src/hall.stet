@@ -6,6 +6,7 @@ import ./command { Move, Name, Refused, no_such_seat }
 import ./room { ClientId, Room }
 
 const max_outbox_size = 64 << 10  // A client that falls further behind than this is disconnected.
+const max_unattended = 1000
 const output_added = tasks.Notify.new()
 
 pub shared port Shared = SharedState<Hall>
@@ -18,15 +19,18 @@ data Client { outbox: Outbox = Outbox {}, table_name: Name? = none }
 // Whether a client asked to go, by `leave` or `quit`.
 pub type Parting = chosen | cut_off
 
+// The limit on connections bounds the clients, and every table that isn't unattended.
 pub type Hall {
   clients: Table<ClientId, Client> = Table(),
   rooms: Table<Name, Room> = Table(),
+  unattended: Table<Name, ()> = Table(),  // the tables that are only kept for held seats
   next_client: ClientId = 0,
 }
 
 fn Hall.visit_tables(edit self, edit visitor: Visitor) {
   @clients.visit(edit visitor)
   @rooms.visit(edit visitor)
+  @unattended.visit(edit visitor)
 }
 
 pub fn new() -> SharedState<Hall> { shared_state.new(Hall {}, Hall.visit_tables) }
@@ -85,6 +89,7 @@ pub fn Hall.rejoin(
   // This comes second so that a wrong key gets the same answer from anyone, seated or not.
   @assign_table(client, table_name)
   if displaced is some(other) { @clients.at_to_edit(other).table_name = none }
+  @unattended.remove(table_name)
   @deliver(edit tx, table_name)
 }
 
@@ -109,14 +114,14 @@ pub fn Hall.advance(edit self, edit tx: Tx, table_name: Name) {
   while found.has_lapsed_hold(now) { found.end_hold(now) }
   if found.is_due(now) { found.advance() }
   @deliver(edit tx, table_name)
-  @close_if_deserted(table_name)
+  @keep_or_close(table_name)
 }
 
 pub fn Hall.call_off(edit self, edit tx: Tx, table_name: Name) {
   edit found = @rooms.get_to_edit(table_name) else return
   found.end_game("The server made a mistake, and this game is called off. Sorry.\n")
   @deliver(edit tx, table_name)
-  @close_if_deserted(table_name)
+  @keep_or_close(table_name)
 }
 
 pub fn Hall.call_off_game_of(edit self, edit tx: Tx, client: ClientId) {
@@ -143,11 +148,18 @@ fn Hall.unseat(edit self, edit tx: Tx, client: ClientId, table_name: Name, parti
 
   @clients.at_to_edit(client).table_name = none
   @deliver(edit tx, table_name)
-  @close_if_deserted(table_name)
+  @keep_or_close(table_name)
 }
 
-fn Hall.close_if_deserted(edit self, table_name: Name) {
-  if @rooms.at(table_name).is_deserted() { @rooms.remove(table_name) }
+// A table that's already unattended keeps its place, since it isn't counted against itself.
+fn Hall.keep_or_close(edit self, table_name: Name) {
+  if @rooms.at(table_name).is_anyone_connected() { return }
+  @unattended.remove(table_name)
+  if @rooms.at(table_name).is_anyone_held() and @unattended.size() < max_unattended {
+    @unattended.put(table_name, ())
+  } else {
+    @rooms.remove(table_name)
+  }
 }
 
 fn Hall.deliver(edit self, edit tx: Tx, table_name: Name) {

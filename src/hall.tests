@@ -59,7 +59,7 @@ test "a table closes if its game is called off while everyone is held" {
   (client, _) = state.start_solo(edit tx, "den")
   state.disconnect(edit tx, client, :cut_off)
   state.call_off(edit tx, "den")
-  expect state.rooms.is_empty()
+  expect state.rooms.is_empty() and state.unattended.is_empty()
 }
 
 test "a hold and a deadline that are noticed together take effect in their own order" {
@@ -78,4 +78,47 @@ test "a hold and a deadline that are noticed together take effect in their own o
   seen = state.take_outbox(bo).text
   expect seen.contains("ann leaves the table.") and seen.contains("the hunt")
   expect seen.starts_with("\n== Round 1 of 3: the hunt") == is_held_to_the_end
+}
+
+// Starts a game against a robot and drops it. Returns whether its table is kept.
+fn Hall.is_dropped_game_kept(edit self, edit tx: Tx, table_name: Name) -> Bool {
+  (client, _) = @start_solo(edit tx, table_name)
+  @disconnect(edit tx, client, :cut_off)
+  @rooms.has(table_name)
+}
+
+test "1,000 tables are kept with nobody connected, and a further one closes at once" {
+  set_time_limit(120s)
+  var state = Hall {}, tx = Tx.for_test()
+  (first, key) = state.start_solo(edit tx, "first")
+  _ = tasks.sleep(200s)
+  state.disconnect(edit tx, first, :cut_off)
+  for i in 0..999 { expect state.is_dropped_game_kept(edit tx, "t{i}") }
+  expect not state.is_dropped_game_kept(edit tx, "extra")
+
+  // A held seat doesn't count while someone is still there, however they then go.
+  for parting in Parting.all {
+    (ann, bo) = (state.connect(), state.connect())
+    state.join(edit tx, ann, "ann", "den")
+    state.join(edit tx, bo, "bo", "den")
+    state.play(edit tx, ann, :start)
+    state.disconnect(edit tx, ann, :cut_off)
+    expect state.rooms.at("den").is_anyone_held()
+    state.disconnect(edit tx, bo, parting)
+    expect not state.rooms.has("den")
+  }
+
+  // A kept table survives its deadline, and a return to it makes room for one more.
+  _ = tasks.sleep(40s)
+  expect state.due_tables(Clock.monotonic()) == ["first"]
+  state.advance(edit tx, "first")
+  client = state.connect()
+  state.rejoin(edit tx, client, "ann", "first", key)
+  expect state.is_dropped_game_kept(edit tx, "extra")
+  expect not state.is_dropped_game_kept(edit tx, "late")
+
+  _ = tasks.sleep(50s)
+  for table_name in state.due_tables(Clock.monotonic()) { state.advance(edit tx, table_name) }
+  expect state.rooms.keys().sorted() == ["extra", "first"]
+  expect state.is_dropped_game_kept(edit tx, "late")
 }

@@ -86,7 +86,11 @@ pub fn Room.new(name: Name) -> Room {
   Room { name, seating_changes: Bucket.full(seating_pace, Clock.monotonic()) }
 }
 
-pub fn Room.is_deserted(self) -> Bool { not @players.any(player => player.is_person()) }
+pub fn Room.is_anyone_connected(self) -> Bool {
+  @players.any(player => player.occupant is :person(_))
+}
+
+pub fn Room.is_anyone_held(self) -> Bool { @players.any(player => player.occupant is :held(_)) }
 
 // Returns what the changes since the last call have to tell the players, in order.
 pub fn Room.take_notices(edit self) -> List<Notice> { replace(edit @notices, []) }
