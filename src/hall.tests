@@ -1,3 +1,5 @@
+import random
+
 test "a game that's called off leaves its players seated, and other tables playing" {
   var state = Hall {}, tx = Tx.for_test()
   for table_name in ["one", "two"] {
@@ -121,4 +123,69 @@ test "1,000 tables are kept with nobody connected, and a further one closes at o
   for table_name in state.due_tables(Clock.monotonic()) { state.advance(edit tx, table_name) }
   expect state.rooms.keys().sorted() == ["extra", "first"]
   expect state.is_dropped_game_kept(edit tx, "late")
+}
+
+// A seat as the rules see it. It has no client while it's held or a robot plays it.
+data ModelSeat { name: Name, table_name: Name, key: Text, client: ClientId? }
+
+test "only its key moves a seat, and only its one client is sent anything" (seed: Int) {
+  set_time_limit(120s)
+  var state = Hall {}, tx = Tx.for_test(), rng = random.new(seed)
+  var seats = List<ModelSeat>(), clients = List<ClientId>()
+  for table_name in ["one", "two"] {
+    host = state.connect()  // who stays, so that the table does
+    state.join(edit tx, host, "host", table_name)
+    for name in ["ann", "bo"] {
+      client = state.connect()
+      state.join(edit tx, client, name, table_name)
+      seats.push(ModelSeat {
+        name,
+        table_name,
+        key: key_in(state.take_outbox(client).text),
+        client,
+      })
+
+      clients.extend([client, state.connect()])
+    }
+
+    state.play(edit tx, host, :start)
+  }
+
+  for _ in 0..200 {
+    _ = tasks.sleep(1s * rng.between(1, 4))
+    at = rng.below(clients.size)
+    client = clients[at]
+    own = seats.find_where(seat => seat.client == client)
+    if rng.chance(0.2) {
+      state.disconnect(edit tx, client, Parting.all[rng.below(2)])
+      clients[at] = state.connect()
+      if own is some(seat) { seats[seat].client = none }
+    } else {
+      key = copy seats[rng.below(4)].key
+      edit wanted = seats[rng.below(4)]
+      var draft = copy state
+      if key != wanted.key {
+        expect draft.rejoin(edit tx, client, wanted.name, wanted.table_name, key) fails no_such_seat
+      } else if own is not none {
+        expect draft.rejoin(edit tx, client, wanted.name, wanted.table_name, key) fails Refused {
+          ..,
+        }
+      } else {
+        state.rejoin(edit tx, client, wanted.name, wanted.table_name, key)
+        if replace(edit wanted.client, client) is some(displaced) {
+          expect state.take_outbox(displaced).text
+            .ends_with("Your seat was taken back from another connection.\n")
+        }
+      }
+    }
+
+    for table_name in state.due_tables(Clock.monotonic()) { state.advance(edit tx, table_name) }
+    for each in clients {
+      table_name = seats.first_where(seat => seat.client == each)?.table_name
+      text = state.take_outbox(each).text
+      expect state.clients.at(each).table_name == table_name
+      expect (text == "" or table_name is not none)
+        and seats.all(seat => not text.contains(seat.key))
+    }
+  }
 }

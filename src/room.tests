@@ -80,7 +80,7 @@ fn random_trade(edit rng: Rng) -> Text {
 // Any move, whether or not it's the time for it.
 fn random_line(edit rng: Rng) -> Text {
   match rng.below(12) {
-    0 => "look"
+    0 => if rng.chance(0.5) { "look" } else { "bets" }
     1 => if rng.chance(0.5) { "start" } else { "robots 1" }
     2 => "price {view.letter(rng.below(5))} {random_quote(edit rng)}"
     3 => random_prices(edit rng)
@@ -155,6 +155,94 @@ test "whatever people do, each stage gets just its own time, and the game ends" 
   expect stage.starts_with("race 3.") and room.deadline is none
 }
 
+// Where a person is, by the rules alone.
+type Presence = here | held(until: MonotonicTime) | away
+
+test "however people drop and return, no time is gained and no robot acts too soon" (seed: Int) {
+  set_time_limit(120s)
+  var rng = random.new(seed), room = new_game(), model = List.filled(3, Presence.here)
+  var stage = Text(), began = Clock.monotonic()
+  loop {
+    before = copy room.running()
+    if room.stage_and_limit().0 != stage { began = Clock.monotonic() }
+    stage = room.stage_and_limit().0
+    if before.phase is :pricing(_) { expect room.deadline == began + 240s }
+    if before.hunter() is some(hunter) {
+      expect room.due_at() <= began + 120s
+      expect if model[hunter] is :away {
+        room.is_due(Clock.monotonic() + 2s)
+      } else {
+        room.deadline == began + 120s
+      }
+    }
+
+    // Time stops at each deadline and at the end of each hold.
+    var now = min(Clock.monotonic() + 1s * rng.below(30), room.due_at())
+    for presence in model {
+      if presence is :held(until) { now = min(now, until) }
+    }
+
+    _ = tasks.sleep(now - Clock.monotonic())
+    seat = rng.below(3)
+    var mover: Seat? = none
+    if room.is_due(now) {
+      expect not room.has_lapsed_hold(now)
+      room.advance()
+      if before.hunter() is some(hunter) and model[hunter] is :away { mover = hunter }
+    } else if model.find(:held(now)) is some(lapsed) {
+      room.end_hold(now)
+      model[lapsed] = :away
+    } else if model[seat] is not :here {
+      expect not room.has_lapsed_hold(now)
+      if rng.chance(0.7) { continue }
+      room.come_back(seat)
+      model[seat] = :here
+    } else if rng.chance(0.2) {
+      room.cut_off(seat)
+      model[seat] = :held(now + 90s)
+    } else if rng.chance(0.05) {
+      room.leave(seat)
+      model[seat] = :away
+    } else {
+      for line in [random_trade(edit rng), random_line(edit rng)] { room.attempt(seat, line) }
+      mover = seat
+    }
+
+    after = room.game else break
+    expect after.ledger == before.ledger
+      or (mover is not none and mover == before.hunter())
+      or (before.phase is :racing(_) and after.phase is :settled)
+    for other, presence in model {
+      expect room.is_seated(other) == (presence is :here)
+      expect room.players[other].is_person() == (presence is not :away)
+      if presence is not :away and mover != other { expect is_untouched(other, before, after) }
+    }
+  }
+
+  expect room.names()
+    == [0, 1, 2].filter(seat => model[seat] is :here).map(seat => Text(people[seat]))
+}
+
+fn is_untouched(seat: Seat, before: Game, after: Game) -> Bool {
+  match (before.phase, after.phase) {
+    (:pricing(was), :pricing(now)) => now[seat] == was[seat]
+    (:settled, :pricing(now)) => now[seat] == Sheet {}
+    (:hunting(was), :hunting(now)) => now.slips[seat] == was.slips[seat]
+    else => true
+  }
+}
+
+// Someone who's there leaves or is cut off, and someone who isn't tries to come back.
+fn Room.go_or_return(edit self, client: ClientId, edit rng: Rng) {
+  if not @is_seated(client) {
+    @come_back(client) catch _ {}  // No time passes here, so a sixth return is refused.
+  } else if rng.chance(0.5) {
+    @leave(client)
+  } else {
+    @cut_off(client)
+  }
+}
+
 fn text_for(client: ClientId, notices: [Notice]) -> Text {
   notices.filter(each => each.client == client).map(each => each.text).join("")
 }
@@ -185,9 +273,10 @@ fn price_in_secret(seed: Int, owner: Person, secret: Int) -> (World, List<List<Q
       if room.running().phase is not :pricing(_) { break }
       sent.append(room.take_notices())
       (client, line) = (rng.below(3), random_line(edit rng))
-      if not room.is_seated(client) { continue }
-      if rng.chance(0.03) {
-        room.leave(client)
+      if not room.is_seated(client) {
+        if rng.chance(0.2) { room.go_or_return(client, edit rng) }
+      } else if rng.chance(0.06) {
+        room.go_or_return(client, edit rng)
       } else if client == owner and line.starts_with("price") {
         for _ in 0..secret_rng.below(3) {
           room.attempt(
@@ -243,9 +332,7 @@ fn hunt_in_secret(seed: Int, owner: Person, secret: Int) -> World {
     while room.game is not none {
       (client, line) = (rng.below(3), random_line(edit rng))
       if rng.chance(0.1) or not room.is_seated(client) {
-        room.advance()
-      } else if rng.chance(0.01) {
-        room.leave(client)
+        if rng.chance(0.2) { room.go_or_return(client, edit rng) } else { room.advance() }
       } else if client != owner {
         room.attempt(client, line)
       } else if line == "submit" {
@@ -332,12 +419,13 @@ test "a missed sure thing is at the player's own rivals' prices, and has up to t
 }
 
 // What a pest does over and over. Each time that they sit down, it may be on a new connection.
-type Antic = sit_down | get_up | say(Text)
+type Antic = sit_down | get_up | reconnect | say(Text)
 
 fn random_antic(edit rng: Rng) -> Antic {
-  match rng.below(4) {
+  match rng.below(5) {
     0 => :sit_down
     1 => :get_up
+    2 => :reconnect
     else => :say(random_line(edit rng))
   }
 }
@@ -361,8 +449,16 @@ test "whatever others keep doing, a quiet player is sent under 16 KB in 10 secon
         room.join(step, "pest{step}") catch _ { continue }
         pests.push(step)
       }
-      :get_up => if pests.pop() is some(pest) { room.leave(pest) }
-      :say(line) => if pests.last() is some(pest) { room.attempt(pest, line) }
+      :get_up => if pests.pop() is some(pest) and room.is_seated(pest) { room.leave(pest) }
+      :reconnect => if pests.last() is some(pest) {
+        seat = room.players.find_last_where(player => player.key is not none)
+          else panic("a pest has a key")
+        if room.game is not none and room.is_seated(pest) { room.cut_off(pest) }
+        _ = room.rejoin(pest, room.players[seat].name, room.key_of(seat)) catch _ { none }
+      }
+      :say(line) => if pests.last() is some(pest) and room.is_seated(pest) {
+        room.attempt(pest, line)
+      }
     }
 
     _ = tasks.sleep(10ms)
