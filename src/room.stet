@@ -6,7 +6,7 @@ import rate_limit { Bucket, BucketLimit }
 import ./bet { Seat }
 import ./command { Move, Name, Refused, Trade, no_such_seat }
 import ./finder
-import ./game { Game, Hunt, Sheet }
+import ./game { Game, Hunt, Sheet, is_same_apart_from }
 import ./manual
 import ./market { Leg, Offer, Quote, Slot }
 import ./race { Race }
@@ -66,8 +66,9 @@ pub type Room {
   rolls_shown: Int = 0,               // of the race that's being run
   notices: List<Notice> = [],
 }
-  // Nothing that a player does can buy time. Only a new stage of the game gets a later deadline.
-  claim every pub method except [advance, end_game] {
+  // Nothing that a player does can buy time. Only a new stage of the game gets a later deadline,
+  // except that `rejoin` gives back what a robot would have cut from a turn.
+  claim every pub method except [advance, end_game, rejoin] {
     if old @game is some(before) and old @deadline is some(limit) {
       @game is some(after)
         and @deadline is some(deadline)
@@ -75,10 +76,36 @@ pub type Room {
     }
   }
 
+  // Even then, a turn ends within 2 minutes of its start, and its start never moves.
+  claim every pub method {
+    if is_within_turn_limit(old self) { is_within_turn_limit(self) }
+  }
+  claim every pub method {
+    if old @game is some(before) and @game is some(after) and after.stage() == before.stage() {
+      @turn_began == old @turn_began
+    }
+  }
+
+  // There's no other way for a client to get a seat, or for their name or key to change.
+  claim every pub method except [join, rejoin] {
+    every player in @players {
+      player.occupant is not :person(_) or (old @players).has(player)
+    }
+  }
+
+spec fn is_within_turn_limit(room: Room) -> Bool {
+  if room.game is some(current) and current.hunter() is not none {
+    room.turn_began is some(began) and room.deadline is some(deadline) and deadline <= began + 120s
+  } else {
+    true
+  }
+}
+
 spec fn has_moved_on(was: Room, now: Room) -> Bool {
   was.game is some(before)
     and now.game is some(after)
     and now.deadline is not none
+    and is_within_turn_limit(now)
     and before.stage().is_before(after.stage())
 }
 
@@ -96,6 +123,13 @@ pub fn Room.is_anyone_held(self) -> Bool { @players.any(player => player.occupan
 pub fn Room.take_notices(edit self) -> List<Notice> { replace(edit @notices, []) }
 
 pub fn Room.join(edit self, client: ClientId, name: Name) fails Refused {
+  // A newcomer gets a new seat, and nobody else's.
+  claim if succeeds {
+    @players.last() is some(newcomer) and @players == old @players + [newcomer]
+  } else {
+    @players == old @players
+  }
+
   if @game is not none {
     fail Refused { reason: "That table is in a game. Wait, or try another: join {name} TABLE." }
   }
@@ -122,12 +156,7 @@ pub fn Room.leave(edit self, client: ClientId) {
       and every seat, player in @players { player.name == (old @players)[seat].name }
   }
 
-  // The prices stay sealed if anyone who's still here isn't ready.
-  claim if old @game is some(before) and before.phase is :pricing(sheets) and @game is some(after) {
-    after.phase is :pricing(_) or every seat, sheet in sheets {
-      sheet.is_ready or @players.get(seat)?.occupant is not some(:person(_))
-    }
-  }
+  claim waits_for_people(old self, self)
 
   seat = @seat_of(client)
   if @game is none {
@@ -139,8 +168,26 @@ pub fn Room.leave(edit self, client: ClientId) {
   @hand_to_robot(seat)
 }
 
+// The prices stay sealed if anyone who's still connected or held isn't ready.
+spec fn waits_for_people(was: Room, now: Room) -> Bool {
+  before = was.game else return true
+  :pricing(sheets) = before.phase else return true
+  now.game?.phase is some(:pricing(_)) or every seat, sheet in sheets {
+    sheet.is_ready or now.players.get(seat)?.occupant is not some(:person(_) | :held(_))
+  }
+}
+
 // The client's connection has ended, and they didn't ask to go.
 pub fn Room.cut_off(edit self, client: ClientId) {
+  // The game and its clock go on as they were, with just this client's seat held.
+  claim @game == old @game and @deadline == old @deadline
+  claim if @game is not none {
+    (old @players).find_where(player => player.occupant == :person(client)) is some(seat)
+      and is_same_apart_from(seat, old @players, @players)
+      and last Clock.monotonic returned now
+      and @players[seat] == Player { ..(old @players)[seat], occupant: :held(now + 90s) }
+  }
+
   if @game is none { return @leave(client) }
   seat = @seat_of(client)
   @players[seat].occupant = :held(Clock.monotonic() + hold_time)
@@ -160,10 +207,25 @@ fn Room.lapsed_hold(self, now: MonotonicTime) -> Seat? {
 
 // Ends one hold that has run out, if there is one.
 pub fn Room.end_hold(edit self, now: MonotonicTime) {
+  claim if old @game is some(before) { @game is some(after) and after.ledger == before.ledger }
+  claim waits_for_people(old self, self)
+
+  // A robot only gets a seat whose hold has run out, and did so before the deadline.
+  claim @players.size == (old @players).size and every seat, was in old @players {
+    @players[seat] == was
+      or (was.occupant is :held(until)
+        and until <= now
+        and not (old @deadline is some(deadline) and deadline <= until)
+        and @players[seat] == Player { ..was, occupant: :departed })
+  }
+
   if @lapsed_hold(now) is some(seat) { @hand_to_robot(seat) }
 }
 
 fn Room.hand_to_robot(edit self, seat: Seat) {
+  claim old @game is some(before) and @game is some(after) and after.ledger == before.ledger
+  claim if is_within_turn_limit(old self) { is_within_turn_limit(self) }
+
   @announce("{@players[seat].name} leaves the table. A robot plays on for them.\n")
   @players[seat].occupant = :departed
   if @running().hunter() == seat { @allow_at_most(robot_time) }
@@ -173,14 +235,63 @@ fn Room.hand_to_robot(edit self, seat: Seat) {
   }
 }
 
+const taken_back = "Your seat was taken back from another connection.\n"
+
 // Gives a person their seat back. Returns the client who had it, if one still did.
 pub fn Room.rejoin(edit self, client: ClientId, name: Name, key: Str) -> ClientId? fails Refused {
+  // No chip, bet, price or slip is touched.
+  claim @game == old @game
+
+  // A seat is only affected by its own name and key, and a refusal is told to nobody.
+  claim @players.size == (old @players).size and every seat, was in old @players {
+    @players[seat] == was or (was.name == name and was.key?.text == key)
+  }
+
+  claim if fails { @notices == old @notices }
+  claim if (old @players).find_where(each => each.name == name and each.key?.text == key)
+      is some(seat) {
+    was = (old @players)[seat]
+    is_same_apart_from(seat, old @players, @players)
+      and @players[seat].name == name
+      and @players[seat].key == was.key
+      and if succeeds {
+        @players[seat].occupant == :person(client)
+          and result == if was.occupant is :person(other) { some(other) } else { none }
+      } else {
+        @players[seat].occupant == was.occupant
+          and last Clock.monotonic returned now
+          and was.rejoins.remaining(rejoining_pace, now) == 0
+      }
+  } else {
+    fails
+  }
+
+  // Nobody else is shown what the seat sees, not even the client who had it.
+  claim if succeeds {
+    every at, notice in @notices {
+      (old @notices).get(at) == notice
+        or notice.client == client
+        or notice.text == "{name} is back.\n"
+        or (result == notice.client and notice.text == taken_back)
+    }
+  }
+
+  // Only the returning player's own turn is changed, and it ends 2 minutes after it began.
+  claim if succeeds
+      and @game is some(current)
+      and current.hunter() is some(hunter)
+      and (old @players).find_where(each => each.name == name and each.key?.text == key) == hunter {
+    old @turn_began is some(began) and @deadline == began + 120s
+  } else {
+    @deadline == old @deadline
+  }
+
   seat = @players.find_where(player => player.answers_to(name, key)) else fail no_such_seat
   if @players[seat].rejoins.try_take(rejoining_pace, Clock.monotonic()) is :wait(_) {
     fail Refused { reason: "That seat is being taken back too often. Try again soon." }
   }
 
-  @tell(seat, "Your seat was taken back from another connection.\n")
+  @tell(seat, taken_back)
   previous = replace(edit @players[seat].occupant, :person(client))
 
   // A robot that had their turn would have moved sooner.
@@ -251,10 +362,10 @@ pub fn Room.advance(edit self) {
       before.stage() == :racing(3)
     }
 
-  // A person whose time runs out is never made to bet.
+  // A person whose time runs out is never made to bet, even if they're cut off.
   claim if old @game is some(before)
       and before.hunter() is some(hunter)
-      and (old @players).get(hunter)?.occupant is some(:person(_)) {
+      and (old @players).get(hunter)?.occupant is some(:person(_) | :held(_)) {
     @game is some(after) and after.ledger == before.ledger
   }
 
@@ -363,7 +474,7 @@ spec fn keeps_peoples_sheets(was: Room, now: Room) -> Bool {
     and now.game?.phase is some(:pricing(after))
     and after.size == before.size
     and every seat, player in was.players {
-      not player.is_person() or after.get(seat) == before.get(seat)
+      player.occupant is not (:person(_) | :held(_)) or after.get(seat) == before.get(seat)
     }
 }
 
@@ -390,7 +501,7 @@ fn Room.begin_hunt_if_ready(edit self) {
 }
 
 fn Room.begin_hunt(edit self) {
-  claim has_moved_on(old self, self)
+  claim has_moved_on(old self, self) and @game?.ledger == old @game?.ledger
 
   var rng = fresh_rng()
   @running().open_market(edit rng)
@@ -400,7 +511,7 @@ fn Room.begin_hunt(edit self) {
 
 fn Room.begin_turn(edit self) {
   proved require @game is some(current) and current.phase is :hunting(_)
-  claim @players == old @players and @deadline is not none
+  claim @players == old @players and @deadline is not none and is_within_turn_limit(self)
   claim old @game is some(before)
     and @game is some(after)
     and after.ledger == before.ledger

@@ -44,7 +44,7 @@ pub fn scene_hides_secrets(a: Room, b: Room, seat: Seat, clock: StoppedClock) ->
   with Clock = clock { a.scene(seat) == b.scene(seat) }
 }
 
-spec fn is_private(move: Move) -> Bool { move is :look | :price(_) | :trade(_) | :clear }
+spec fn is_private(move: Move) -> Bool { move is :look | :bets | :price(_) | :trade(_) | :clear }
 
 fn Room.refusal_of(edit self, client: ClientId, move: Move) -> Refused? {
   @play(client, move) catch refusal { return refusal }
@@ -70,6 +70,7 @@ pub fn answer_hides_secrets(
     prove one == other by { cases move }
     prove a.notices.size == b.notices.size by { cases move }
     prove if move is :look { a.notices == b.notices }
+    prove if move is :bets { a.notices == b.notices }
     prove if move is :clear { a.notices == b.notices }
 
     // A trade changes the player's own slip alike at both tables, and that's all that they're
