@@ -2,7 +2,8 @@
 """Plays at 40 full tables of the built server at once, over real sockets.
 
 A model that knows only the rules, and reads the claims from their English, predicts the answer to
-each bundle and everyone's chips after the race. The argument is how many rounds to play, 1 to 3.
+each bundle, the bets that a returning player is shown, and everyone's chips after the race. Before
+that, more games are dropped than the server keeps. The argument is how many rounds to play, 1 to 3.
 """
 import asyncio
 import collections
@@ -39,10 +40,22 @@ class Client:
     @classmethod
     async def join(cls, name, table):
         self = cls()
-        self.reader, self.writer = await asyncio.open_connection("127.0.0.1", PORT)
+        await self.connect()
         self.send(f"join {name} {table}")
-        await self.find("sits down")
+        self.way_back = (await self.find(rf"type: (rejoin {name} {table} [a-z0-9]{{12}})$"))[1]
         return self
+
+    async def connect(self):
+        self.reader, self.writer = await asyncio.open_connection("127.0.0.1", PORT)
+
+    async def rejoin(self):
+        """Moves to a new connection, and returns whether it got the seat."""
+        old_writer = self.writer
+        await self.connect()
+        self.send(self.way_back)
+        answer = await self.find("is back|^! No seat matches")
+        old_writer.close()
+        return answer[0] == "is back"
 
     def send(self, line):
         self.writer.write(line.encode() + b"\r\n")
@@ -60,6 +73,7 @@ class Round:
     def __init__(self, clients, chips, rng):
         self.clients, self.chips, self.rng = clients, chips, rng
         self.claims, self.prices = {}, {}
+        self.bets = {name: [] for name in NAMES}
         self.left = collections.defaultdict(lambda: 3)
         self.gains = {name: [0] * len(ORDERS) for name in NAMES}
 
@@ -93,11 +107,31 @@ class Round:
                 gains[seller][at] -= tickets * (worth - self.prices[side, letter, maker])
         return gains
 
+    async def reconnect(self, name):
+        client = self.clients[name]
+        if self.rng.random() < 0.5:  # Otherwise the old connection still looks open.
+            client.writer.transport.abort()
+        assert await client.rejoin()
+
+        shown = []
+        pattern = r"^  ((?:bought|sold) .*?) +\((.*)\)|^Worst case.*|^You have no bets\."
+        while (line := await client.find(pattern))[1]:
+            shown.append(line.groups())
+        assert shown == self.bets[name], (shown, self.bets[name])
+        gains = self.gains[name]
+        worst, best = (f"{gain:+}" if gain else "0" for gain in (min(gains), max(gains)))
+        total = f"Worst case: {worst}. Best case: {best}." if shown else "You have no bets."
+        assert line[0] == total, (line[0], total)
+
     async def take_turn(self, hunter):
         client, bundle = self.clients[hunter], self.choose_bundle(hunter)
         await client.find("Your turn")
         for (side, letter, maker), tickets in bundle.items():
             client.send(f"{side} {tickets} {letter} {maker}")
+        if self.rng.random() < 0.5:
+            client.send("bets")
+            await client.find("^Worst case|^You have no bets")  # The whole slip has now arrived.
+            await self.reconnect(hunter)
         client.send("submit")
         answer = (await client.find("^(A SURE THING|A gamble|! .*)"))[1]
 
@@ -121,6 +155,11 @@ class Round:
         self.gains = gains
         for offer, tickets in bundle.items():
             self.left[offer] -= tickets
+            side, letter, maker = offer
+            buyer, seller = (hunter, maker) if side == "buy" else (maker, hunter)
+            price, claim = self.prices[offer], self.claims[letter]
+            self.bets[buyer].append((f"bought {tickets} {letter} from {seller} at {price}", claim))
+            self.bets[seller].append((f"sold {tickets} {letter} to {buyer} at {price}", claim))
 
     async def play(self):
         await self.post_prices()
@@ -149,12 +188,31 @@ async def play_table(number):
         await Round(clients, chips, rng).play()
 
 
+async def drop_solo_games():
+    clients = []
+    for number in range(1100):
+        client = await Client.join("cy", f"solo{number}")
+        client.send("robots 5\r\nstart")
+        await client.find("seconds left")
+        client.writer.write_eof()
+        await client.reader.read()
+        client.writer.close()
+        clients.append(client)
+
+    for number, client in enumerate(clients):
+        assert await client.rejoin() == (number < 1000), number
+        client.send("quit")
+        await client.reader.read()
+        client.writer.close()
+
+
 async def main():
     server = await asyncio.create_subprocess_exec(
         os.environ["PROGRAM"], "--listen", f"127.0.0.1:{PORT}", stdout=asyncio.subprocess.PIPE
     )
     try:
         assert b"listening" in await server.stdout.readline()
+        await asyncio.wait_for(drop_solo_games(), 80)
         await asyncio.wait_for(asyncio.gather(*map(play_table, range(40))), 120 * ROUNDS)
     finally:
         server.terminate()
