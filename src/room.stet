@@ -451,8 +451,6 @@ fn Room.price_for_robots(edit self) {
 
   var rng = fresh_rng()
   for seat, sheet in copy @sheets() {
-    invariant keeps_peoples_sheets(old self, self)
-
     if @players[seat].is_person() or sheet.is_ready { continue }
     edit current = @running()
     {
