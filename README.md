@@ -30,6 +30,21 @@ The server answers with the bundle's least gain and a bonus, or with a finishing
 it. Friends join the same table by name, as in `join bo den`. There are no accounts, and games are
 only kept in memory.
 
+At any time in a game, `bets` lists your standing bets, with your worst and best case for them all.
+
+## If you're cut off
+When you sit down, you're privately given a line with a key in it. Keep it to yourself, and type it
+on a new connection to take your seat back:
+
+    rejoin ann main k3x9q0m2v7ab
+
+During a game your seat is held for 90 seconds, while the clocks run on. After that, or at once if
+you `leave` or `quit`, a robot plays for you. You can still come back until the game ends, and what
+the robot did stands. The key also works while your old connection still looks open.
+
+A table closes once nobody at it is connected or held, so a game against robots waits just those 90
+seconds. The server keeps at most 1,000 tables with nobody connected.
+
 ## What's proved
 The proofs are about one table, once a line has been read and before any text is sent. They don't
 rule out a panic, which undoes its step and ends at most one game and one connection.
@@ -51,15 +66,27 @@ rule out a panic, which undoes its step and ends at most one game and one connec
 **Dice and time**
 - A round goes from pricing through its turns to one race, and is then settled. The dice aren't
   rolled until the last turn is over, and their seed is a random number that's drawn just then.
-- No move, and nobody's leaving, puts off a deadline without taking the game to a later stage.
+- No move, and nobody's leaving or being cut off, puts off a deadline without taking the game to a
+  later stage.
+- Coming back only changes the deadline in your own turn, to 2 minutes after that turn began.
+  Nothing restarts a turn, or puts its deadline later than that.
 - When a table acts on its deadline, the game moves to a later stage, unless a race is being shown.
 
+**Coming back**
+- A connection only gets an existing seat by giving its name and key, and then replaces whichever
+  had it. A table only refuses the right name and key if that seat's own rejoins are used up.
+- Being cut off and coming back change no chip, bet, price or slip. A hold's running out moves no
+  chip and touches no bet.
+- A drop in a game holds that seat for 90 seconds. The step that ends a hold doesn't do so early, or
+  ahead of a deadline that came first. A turn that runs out during a hold places no bet.
+- When you come back, others are only told that you have, or that the seat was taken from them.
+
 **Secrets**
-- The answer to `look`, `price`, `buy`, `sell` or `clear` is the same whatever the rivals' sealed
-  prices and slips are, even if it's a refusal.
+- The answer to `look`, `bets`, `price`, `buy`, `sell` or `clear` is the same whatever the rivals'
+  sealed prices and slips are, even if it's a refusal.
 - Those moves send nothing to anyone else, and don't change what a rival sees when they look.
-- The only move that unseals the prices is the last player's `ready`. Someone's leaving doesn't
-  unseal them while a person who's still there isn't ready.
+- The only move that unseals the prices is the last player's `ready`. Someone's leaving, or a hold's
+  running out, doesn't unseal them while a person who's connected or held isn't ready.
 
 ## What's only tested
 - That each claim, such as "hare is in the top two", is true in the orders that its words say. The
@@ -70,6 +97,10 @@ rule out a panic, which undoes its step and ends at most one game and one connec
   are sent.
 - That the other moves, the announcements and the robots give away no sealed price or slip. Random
   games are played twice with different secrets, and all that the rivals are sent is compared.
+- That keys are random and only sent to their owners, and that a connection whose seat is taken is
+  left at no table.
+- That no robot takes the seat, or touches the prices or slip, of someone who's connected or held.
+- What `bets` lists, the limit on rejoins, freeing seats at a game's end, and when tables close.
 - How long each time limit is, that no move cuts one short, that the server acts on it, and that a
   race comes to an end.
 - Players who stop reading, go silent, flood a table or act at the same moment, and what follows a
@@ -79,8 +110,9 @@ That the market only opens from the pricing, that bets are only settled after a 
 round only follows a settled one are checked at run time. The proof of a round's order relies on
 those checks. Nothing checks whether the time that a reply takes could give away a secret.
 
-test/play.py plays at 40 full tables of the built server, and compares each verdict, result and
-settlement with a separate model of the rules.
+test/play.py plays at 40 full tables of the built server, with players dropping and returning, and
+compares each verdict, list of bets, result and settlement with a separate model of the rules. It
+also drops 1,100 games, and finds just the first 1,000 kept.
 
 ## The code
 Everything is in src/, with each module's tests beside it.
@@ -93,5 +125,6 @@ Everything is in src/, with each module's tests beside it.
 | finder, robot | The search for sure things, and computer players |
 | command, view, manual | What players type and read |
 | room, hall, ticker | One table and its clock, all the tables, and their deadlines |
+| seat_key | The keys that take a seat back |
 | secrecy | The proofs that prices and slips stay private |
 | talk, main | One connection, and the listener |
