@@ -1,16 +1,16 @@
 # Notes
 
 ## Open questions about the spec
-- **May strangers use up the 1,000 tables that are kept with nobody connected?** Nothing typed by
-  someone without my key is meant to keep me from returning. But a stranger can start 1,000 games
-  and drop them all, and if I'm then the last one connected at my table and am cut off, it closes at
-  once. Here the limit wins. A share of it for each address would make that harder.
+- **May a bookmaker dodge bets by giving their chips away?** A gift has to leave enough for the bets
+  that stand, but nothing is kept back for posted prices or rivals' slips. So someone who sees that
+  they've mispriced can hand their chips to a friend, have bundles refused because they couldn't
+  pay, and be given the chips back. It's allowed, since gifts are for any time in a game.
 
 ## Rules that must always hold
 1. My bundle is called a sure thing, and gets the bonus, exactly when it gains chips in every
    possible finishing order. Breaking even isn't a gain.
-2. No bet is accepted that I or the other side couldn't pay in our worst case, so nobody ever ends
-   up with fewer than no chips.
+2. No bet is accepted that I or the other side couldn't pay in our worst case, and no gift that
+   would leave its giver unable to. So nobody ever ends up with fewer than no chips.
 3. Settling pays me exactly what my bets won or lost, and leaves the table's total chips unchanged.
 4. My bundle is accepted whole or not at all, only on my turn, and only at prices that my rivals
    posted, for no more tickets than they have left.
@@ -22,11 +22,14 @@
    sent my key, sealed prices or slip.
 8. Dropping and returning never move a chip or undo a bet, and no robot acts for me while I'm
    connected or my seat is held.
+9. A gift moves exactly its amount from giver to receiver, so the table's total is unchanged. A
+   refused one changes nothing.
+10. Only I can give away my chips. A robot never gives, even when it plays my seat.
 
 ## Other rules
 The `rules` and `help` pages (src/manual.stet) give the stakes, the dice and the commands.
-- No chips move until the race is settled, apart from a bonus, which is paid at once and can cover
-  later bets.
+- No chips move until the race is settled, apart from a bonus or a gift, which is paid at once and
+  can cover later bets.
 - The house pays 50 for any sure thing, however small. Nothing else adds chips to a table.
 - A bundle is judged by itself, without its owner's earlier bets. One that isn't sure stands as a
   gamble.
@@ -42,6 +45,18 @@ The `rules` and `help` pages (src/manual.stet) give the stakes, the dice and the
 - When the betting ends, each person is shown the best sure thing of up to three single tickets
   that was still open to them, if there's one at the best prices.
 - A player with no chips stays in, and can be on either side of bets that can't put them in debt.
+- A gift is 1 chip or more, at any time in a game, to anyone else at the table, even a robot or
+  someone who's absent. Everyone is told of it, with what the two then have.
+- Each seat has three gifts a round, from the start of its pricing until the next one's. Refused ones
+  don't count, and rejoining gives none back.
+- A gift ends no turn, changes no clock and reorders no announced turns. It counts towards who hunts
+  first in later hunts and who wins, but not in the `bets` column of the results.
+- A gift is refused for the first of these: a bad form or amount, no table or game, an unknown name,
+  my own name, a fourth gift, more than I have, and more than my standing bets leave spare.
+- Until a race is settled, what I can spare goes by my worst case in all finishing orders, even once
+  the pictures show how it ends. Winnings can't be given before they're paid, even if they're sure.
+- In `give`, a word that can't be a name is a bad form, and an amount of any length is a number.
+  `give 50 to` is a gift to a player called `to`.
 - Players who end with the same chips share the win. The next game starts everyone afresh.
 - Tables have no host or password. Anyone at one may set its robots or start its game. Nobody can
   join during a game.
@@ -57,7 +72,8 @@ The `rules` and `help` pages (src/manual.stet) give the stakes, the dice and the
 - Outside a game nothing is held. A game's end frees every seat whose person is absent, even if the
   game is called off.
 - A table closes once nobody at it is connected or held. At most 1,000 are kept with nobody
-  connected, and a further one closes at once.
+  connected, and a further one closes at once. That limit wins even over a player who could
+  otherwise have returned, and there's no share of it for each address.
 - `rejoin` takes back a seat that's held, played by a robot or on another connection, which stays
   open at no table. All that a robot did stands. Someone who returns in their own turn has until 2
   minutes after it began.
