@@ -5,6 +5,8 @@ import ./order { Order }
 pub const starting_chips = 500
 pub const bonus = 50
 
+pub type Amount = Int where it >= 1
+
 pub type Ledger {
   pub readonly chips: List<Int>,  // by seat
   pub readonly bets: List<Bet> = [],
@@ -24,6 +26,9 @@ pub spec fn can_all_pay(chips: [Int], bets: [Bet]) -> Bool {
 
 // A player who would lose more than they have, if the race ended in `worst.order`.
 pub data Shortfall { seat: Seat, worst: WorstCase }
+
+// A gift is more than its giver has, or more than their standing bets leave them to spare.
+pub type Unaffordable = only_has(chips: Int) | at_stake(loss: Int, spare: Int)
 
 pub fn Ledger.new(seat_count: Size) -> Ledger {
   claim result.chips.size == seat_count and result.bets.is_empty()
@@ -70,6 +75,36 @@ pub fn Ledger.accept(edit self, hunter: Seat, bundle: [Bet]) -> Bool fails Short
   }
 
   is_sure
+}
+
+// Bets were accepted because both sides could pay, so the giver has to keep enough for theirs.
+pub fn Ledger.give(edit self, giver: Seat, receiver: Seat, amount: Amount) fails Unaffordable {
+  require giver < @chips.size and receiver < @chips.size and giver != receiver
+  claim succeeds == can_spare(old self, giver, amount)
+  claim if fails { self == old self } else { is_gift(giver, receiver, amount, old self, self) }
+
+  chips = @chips[giver]
+  if amount > chips { fail Unaffordable.only_has(chips) }
+  loss = -bet.worst_case(@bets, giver).gain
+  if chips - amount < loss { fail Unaffordable.at_stake(loss, chips - loss) }
+  @chips[giver] -= amount
+  @chips[receiver] += amount
+}
+
+pub spec fn can_spare(ledger: Ledger, seat: Int, amount: Int) -> Bool {
+  chips = ledger.chips.get(seat) else return false
+  amount <= chips and every order: Order { chips + net_gain(ledger.bets, seat, order) >= amount }
+}
+
+// Just that amount has gone from the giver to the receiver, and no bet has changed.
+pub spec fn is_gift(giver: Int, receiver: Int, amount: Int, was: Ledger, now: Ledger) -> Bool {
+  now.bets == was.bets
+    and now.chips.sum() == was.chips.sum()
+    and now.chips.size == was.chips.size
+    and every seat, chips in now.chips {
+      chips - was.chips[seat]
+        == if seat == giver { -amount } else if seat == receiver { amount } else { 0 }
+    }
 }
 
 pub fn Ledger.settle(edit self, order: Order) {

@@ -48,17 +48,59 @@ test "bets that can't all lose need less cover" {
   expect ledger.accept(0, bundle) succeeds
 }
 
+test "a player with no bets can give every chip, but not one more" {
+  var ledger = Ledger(3)
+  expect ledger.give(0, 2, 501) fails :only_has(500)
+  ledger.give(0, 2, 500)
+  expect ledger.give(0, 1, 1) fails :only_has(0)
+  expect ledger.chips == [0, 500, 1000]
+}
+
+test "a giver keeps enough for the worst case of all their bets together" {
+  var ledger = Ledger(2)
+  _ = ledger.accept(0, [wager(0, 1, :wins(:tortoise), 40, 2), wager(0, 1, :wins(:fox), 30)])
+  before = ledger
+  expect ledger.give(1, 0, 411) fails :at_stake(90, 410)
+  expect ledger.give(1, 0, 501) fails :only_has(500)
+  expect ledger == before
+
+  ledger.give(1, 0, 410)
+  ledger.settle(tortoise_first)
+  expect ledger.chips == [1000, 0]
+}
+
+test "a bonus can be given at once, but a sure profit can't until it's paid" {
+  var ledger = Ledger(3)
+  _ = ledger.accept(0, [wager(0, 1, :wins(:fox), 30), wager(2, 0, :wins(:fox), 40)])
+  expect ledger.give(0, 1, 551) fails :only_has(550)
+  ledger.give(0, 1, 550)
+  expect ledger.chips == [0, 1050, 500]
+}
+
 type SmallSeat = Int where 0 <= it < 3
 type Finish = Int where 0 <= it < 120
-type Step = place(SmallSeat, SmallSeat, Card, Price, Tickets) | race(Finish)
+type SmallAmount = Int where 1 <= it <= 600
 
-test "no run of bets and races leaves a debt or changes the total" (steps: List<Step>) {
+type Step =
+  | place(SmallSeat, SmallSeat, Card, Price, Tickets)
+  | give(SmallSeat, SmallSeat, SmallAmount)
+  | race(Finish)
+
+test "no run of bets, gifts and races leaves a debt or changes the total" (steps: List<Step>) {
   var ledger = Ledger(3)
   for step in steps {
     match step {
       :place(buyer, seller, card, price, tickets) => {
         each = wager(buyer, seller, card, price, tickets)
         _ = ledger.accept(buyer, [each, each]) catch _ { false }
+      }
+      :give(giver, receiver, amount) => {
+        total = ledger.chips.sum()
+        if giver != receiver {
+          ledger.give(giver, receiver, amount) catch _ {}
+        }
+
+        expect ledger.chips.sum() == total and ledger.chips.all(chips => chips >= 0)
       }
       :race(finish) => {
         total = ledger.chips.sum()
