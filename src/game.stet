@@ -2,7 +2,7 @@
 import random { Rng }
 import ./bet { Bet, Seat, net_gain }
 import ./card { Card, hand_size }
-import ./ledger { Ledger, Shortfall, can_all_pay }
+import ./ledger { Amount, Ledger, Shortfall, Unaffordable, can_all_pay, can_spare, is_gift }
 import ./market {
   Leg, Market, Offer, Quote, Slot, Unavailable, is_as_posted, is_on_offer, tickets_asked,
 }
@@ -10,6 +10,7 @@ import ./order { Order }
 import ./race { Race }
 
 pub const round_count = 3
+pub const gifts_per_round = 3
 
 // What's posted for a card that its bookmaker didn't price in time.
 pub const coin_toss: Quote = Quote { bid: 45, ask: 55 }
@@ -30,13 +31,15 @@ pub type Game {
   pub readonly round: Int,
   pub readonly cards: List<Card>,
   pub readonly phase: Phase,
+  pub readonly gifts_made: List<Int>,  // by seat, in this round
 }
   // A bet only stands from its hunt to its race, so none is left over for another round.
   claim if @phase is :pricing(_) | :settled { @ledger.bets.is_empty() }
   // Bets are placed on the cards that were priced, and that the results are read from.
   claim if @phase is :hunting(hunt) { hunt.market.cards == @cards }
-  // Only placing a bundle and settling can move a chip or touch a bet. Those two say exactly how.
-  claim every method except [submit, settle] { @ledger == old @ledger }
+  // Only a bundle, a gift and settling can move a chip or touch a bet. Those three say exactly how.
+  claim every method except [submit, give, settle] { @ledger == old @ledger }
+  claim every method except [give, next_round] { @gifts_made == old @gifts_made }
   claim every method except [next_round] { @round == old @round and @cards == old @cards }
   // A game never skips a stage or goes back to one, so a race can't be rerun or left unsettled.
   claim every method {
@@ -89,19 +92,23 @@ pub type Refusal =
   | empty_slip
   | unavailable(Unavailable)
   | cannot_pay(Shortfall)
+  | gift_to_self
+  | out_of_gifts
+  | cannot_give(Unaffordable)
 
 // A bundle that was accepted.
 pub data Placed { legs: List<Leg>, bets: List<Bet>, is_sure_thing: Bool }
 
 pub fn Game.new(seat_count: Size, edit rng: Rng) -> Game {
   claim result.ledger.chips.size == seat_count and result.ledger.chips.all(chips => chips == 500)
-  claim result.stage() == :pricing(1)
+  claim result.stage() == :pricing(1) and result.gifts_made.all(count => count == 0)
 
   Game {
     ledger: Ledger(seat_count),
     round: 1,
     cards: card.draw(edit rng),
     phase: blank_sheets(seat_count),
+    gifts_made: List.filled(seat_count, 0),
   }
 }
 
@@ -350,6 +357,27 @@ fn Game.check_turn(self, seat: Seat) fails Refusal {
   if @hunter() != seat { fail Refusal.not_your_turn }
 }
 
+// A gift can be made in any phase, and on anyone's turn.
+pub fn Game.give(edit self, giver: Seat, receiver: Seat, amount: Amount) fails Refusal {
+  // There's no other reason to refuse one, so a refusal says nothing of how a race will end.
+  claim succeeds
+    == (giver != receiver
+      and (old @gifts_made)[giver] < 3
+      and can_spare(old @ledger, giver, amount))
+
+  claim @phase == old @phase
+  claim if fails { self == old self }
+  claim if succeeds {
+    is_gift(giver, receiver, amount, old @ledger, @ledger)
+      and @gifts_made == (old @gifts_made).with_item_at(giver, (old @gifts_made)[giver] + 1)
+  }
+
+  if giver == receiver { fail Refusal.gift_to_self }
+  if @gifts_made[giver] >= gifts_per_round { fail Refusal.out_of_gifts }
+  @ledger.give(giver, receiver, amount) catch reason { fail Refusal.cannot_give(reason) }
+  @gifts_made[giver] += 1
+}
+
 pub spec fn Game.is_betting_over(self) -> Bool {
   @phase is :hunting(hunt) and hunt.turns.is_empty()
 }
@@ -379,8 +407,10 @@ pub fn Game.is_over(self) -> Bool { @phase is :settled and @round == round_count
 
 pub fn Game.next_round(edit self, edit rng: Rng) {
   require @phase is :settled and @round < round_count
+  claim @gifts_made.all(count => count == 0)
 
   @round += 1
   @cards = card.draw(edit rng)
   @phase = blank_sheets(@ledger.chips.size)
+  @gifts_made = List.filled(@ledger.chips.size, 0)
 }

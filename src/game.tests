@@ -96,3 +96,39 @@ test "a game is three rounds, and the poorest hunts first and last" (seed: Int) 
     expect game.is_over() == (round == 3)
   }
 }
+
+test "each seat has three gifts from one pricing to the next, and refused ones don't count" {
+  var rng = random.new(1), game = Game(2, edit rng)
+  expect game.give(0, 0, 600) fails :gift_to_self
+  expect game.give(0, 1, 600) fails :cannot_give(:only_has(500))
+  game.give(0, 1, 1)
+  game.open_market(edit rng)
+  game.give(0, 1, 2)
+  while game.hunter() is some(seat) { game.pass(seat) }
+  game.run_race(edit rng)
+  game.give(0, 1, 3)
+  game.settle()
+  expect game.give(0, 0, 600) fails :gift_to_self
+  expect game.give(0, 1, 600) fails :out_of_gifts
+  for _ in 0..3 { game.give(1, 0, 10) }
+  expect game.ledger.chips == [524, 476]
+
+  game.next_round(edit rng)
+  for _ in 0..3 { game.give(1, 0, 10) }
+  expect game.give(1, 0, 10) fails :out_of_gifts
+}
+
+test "what a player can spare during a race doesn't depend on how it ends" (seed: Int) {
+  var rng = random.new(seed), game = hunting_at([50, 30, 40])
+  game.add_leg(0, leg(:buy, 2, 0, 2))
+  _ = game.submit(0)
+  while game.hunter() is some(seat) { game.pass(seat) }
+  game.run_race(edit rng)
+  expect game.give(0, 1, 421) fails :cannot_give(:at_stake(80, 420))
+  expect game.give(2, 1, 381) fails :cannot_give(:at_stake(120, 380))
+  game.give(0, 1, 420)
+  game.give(2, 1, 380)
+
+  game.settle()
+  expect game.ledger.chips is [200, 1300, 0] | [0, 1300, 200]
+}

@@ -3,7 +3,7 @@ import unicode
 import ./bet { Bet, Seat, max_tickets }
 import ./card { Card, hand_size }
 import ./finder { Find }
-import ./game { Game, Placed, Refusal, Sheet, round_count }
+import ./game { Game, Placed, Refusal, Sheet, gifts_per_round, round_count }
 import ./ledger { bonus }
 import ./market { Leg, Market, Offer, Slot, max_spread }
 import ./order { Order, Runner }
@@ -129,6 +129,11 @@ pub fn verdict(market: Market, names: [Text], hunter: Seat, placed: Placed) -> T
   "{names[hunter]} places a bundle:\n{legs(market, names, placed.legs)}{finding}\n"
 }
 
+// Like every other count of chips, this has no commas.
+fn in_chips(count: Int) -> Text {
+  if count == 1 { "1 chip" } else { "{count} chips" }
+}
+
 pub fn missed(market: Market, names: [Text], find: Find) -> Text {
   "You left a sure thing behind, worth at least {find.least_gain}:\n{legs(market, names, find.legs)}"
 }
@@ -205,6 +210,12 @@ pub fn refusal(names: [Text], reason: Refusal) -> Text {
     :cannot_pay(shortfall) => {
       "{names[shortfall.seat]} couldn't pay: they'd be down {-shortfall.worst.gain} in all if "
         + "the runners finish {shortfall.worst.order}. Type clear to start over."
+    }
+    :gift_to_self => "You can't give chips to yourself."
+    :out_of_gifts => "You've made your {gifts_per_round} gifts for this round."
+    :cannot_give(:only_has(chips)) => "You only have {in_chips(chips)}."
+    :cannot_give(:at_stake(loss, spare)) => {
+      "Your bets could lose {loss}, so you can only spare {in_chips(spare)}."
     }
   }
 }

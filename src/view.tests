@@ -55,3 +55,6 @@ test "a player's bets leave out other people's, and are netted together" {
   expect bets(cards, names, standing, 1).ends_with("Worst case: -210. Best case: +190.\n")
   expect bets(cards, names, standing, 3) == "You have no bets.\n"
 }
+
+expect refusal([], :cannot_give(:only_has(1))) == "You only have 1 chip."
+expect refusal([], :cannot_give(:only_has(1000))) == "You only have 1000 chips."
