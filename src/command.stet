@@ -1,5 +1,6 @@
 // Reads the lines that players type.
 import ./bet { Price, Tickets, max_tickets }
+import ./ledger { Amount }
 import ./market { Quote, Side, Slot, max_spread }
 
 // Everyone at a table sees a name, so it mustn't be able to pass for anything else.
@@ -27,6 +28,7 @@ pub type Move =
   | clear
   | submit
   | pass
+  | give(amount: Amount, receiver: Name)
 
 // A line for the player's slip, with the bookmaker still to be looked up.
 pub data Trade { side: Side, tickets: Tickets, slot: Slot, maker: Name }
@@ -68,6 +70,7 @@ pub fn parse(line: [u8]) -> Command fails Refused {
     ["clear"] => :play(:clear)
     ["submit"] => :play(:submit)
     ["pass"] => :play(:pass)
+    ["give", ..] => :play(parse_gift(words[1..]))
     else => fail Refused { reason: "That isn't a command. Type help for the list." }
   }
 }
@@ -126,4 +129,17 @@ fn parse_trade(side: Side, words: [Str]) -> Trade fails Refused {
 fn parse_tickets(word: Str) -> Tickets fails Refused {
   if word.parse_digits(10) is some(number) and Tickets.of(number) is some(count) { return count }
   fail Refused { reason: "You can trade 1 to {max_tickets} tickets at a price." }
+}
+
+// Reads what follows the verb in `give 50 to ann`. An amount that's too long to hold is still a
+// number, so it's passed on as one that's more than anyone has.
+fn parse_gift(words: [Str]) -> Move fails Refused {
+  if words is [digits, name] | [digits, "to", name]
+      and digits.parse_size_clamped() is some(number)
+      and Amount.of(number) is some(amount)
+      and Name.of(name) is some(receiver) {
+    return :give(amount, receiver)
+  }
+
+  fail Refused { reason: "Write it like this: give 50 to ann." }
 }

@@ -52,3 +52,24 @@ test "a muddled trade is refused" {
   rest = each("", "2", "b", "0 b ann", "4 b ann", "-1 b ann", "2x b ann", "b to ann", "b ann bo cy")
   expect parse("buy {rest}") fails Refused { .. }
 }
+
+expect parse(each("give 50 to bo", "GIVE 50 Bo", "give 050 TO bo")) == :play(:give(50, "bo"))
+expect parse(each("give 1 to", "give 1 to to")) == :play(:give(1, "to"))
+
+test "a muddled gift is shown how to write one" {
+  rest = each(
+    "",
+    "50",
+    "0 to bo",
+    "-5 to bo",
+    "+5 to bo",
+    "1.5 to bo",
+    "50 from bo",
+    "bo 50",
+    "to bo",
+    "50 to bo cy",
+    "50 to 2bo",
+    "50 to b\u{1b}[2J",
+  )
+  expect parse("give {rest}") fails Refused { reason: "Write it like this: give 50 to ann." }
+}

@@ -836,3 +836,47 @@ test "a game's end frees a held seat, and the others' keys last" with scenarios 
     expect send("bo2", bos_line).contains("bo is back.\n\n== Round 1 of 3")
   })
 }
+
+test "a gift moves at once, and counts towards who hunts first" with scenarios {
+  with_server(() => {
+    _ = start_at_den()
+    start = checkpoint().at
+    first = "ann gives bo 50 chips. ann has 450, and bo has 550.\n"
+    expect send("ann", "give 50 to bo") == first and receive("bo") == first
+    expect send("ann", "look").contains("You have 450 chips.")
+
+    wait(1m)
+    second = "bo gives ann 1 chip. bo has 549, and ann has 451.\n"
+    expect send("bo", "GIVE 1 ANN") == second and receive("ann") == second
+    expect receive_at("ann", start, 4m).contains("Turns: ann, bo, bo, ann.\n")
+  })
+}
+
+test "a gift that can't be made is refused in private, for the first reason" with scenarios {
+  with_server(() => {
+    bad_form = "! Write it like this: give 50 to ann.\n"
+    expect send("cy", "give 0 to bo").ends_with(bad_form)
+    expect send("cy", "give 500 to bo") == "! Sit down first: join NAME.\n"
+    expect send("cy", "join cy\ngive 500 to bo")
+      .ends_with("! The game hasn't started. Type start.\n")
+
+    _ = start_at_den()
+    for rest in ["", "50", "0 to bo", "-5 to bo", "1.5 to bo", "50 from bo"] {
+      expect send("ann", "give {rest}") == bad_form
+    }
+
+    for amount in ["501", "600", "9".repeat(500)] {
+      expect send("ann", "give {amount} to zed") == "! There's no zed at this table.\n"
+      expect send("ann", "give {amount} to cy") == "! There's no cy at this table.\n"
+      expect send("ann", "give {amount} to ann") == "! You can't give chips to yourself.\n"
+      expect send("ann", "give {amount} to bo") == "! You only have 500 chips.\n"
+    }
+
+    expect receive("bo") == ""
+    expect send("ann", "give 500 to bo") == "ann gives bo 500 chips. ann has 0, and bo has 1000.\n"
+    expect send("ann", "look").contains("You have 0 chips.") and receive("cy") == ""
+    expect receive_until("ann", "Your turn.").contains("Turns: ann, bo, bo, ann.\n")
+  })
+}
+
+expect manual.help.contains("\ngive 50 to NAME ")

@@ -1,7 +1,7 @@
 // The pages that teach the game.
 import unicode
 import ./bet { max_tickets, payout }
-import ./game { round_count }
+import ./game { gifts_per_round, round_count }
 import ./ledger { bonus, starting_chips }
 import ./market { max_spread }
 import ./order { Runner }
@@ -17,7 +17,7 @@ pub const welcome: Str = """
 pub const lobby_hint: Str =
   "Type start once everyone is here. For computer rivals, type robots 2.\n"
 
-pub const help: Str = """
+pub const help: Text = """
   join NAME [TABLE]   sit down, at table main unless you name another
   rejoin NAME TABLE KEY
                       take your seat back, with the key that join gave you
@@ -31,6 +31,7 @@ pub const help: Str = """
   clear               empty your slip
   submit, pass        end your turn, with or without the bundle on your slip
   bets                list your standing bets, with your worst and best case
+  give 50 to NAME     give chips to another player, up to {gifts_per_round} times a round
   rules               read how to play, and see the dice
   leave, quit         leave the table, or the server
 

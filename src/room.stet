@@ -7,6 +7,7 @@ import ./bet { Seat }
 import ./command { Move, Name, Refused, Trade, no_such_seat }
 import ./finder
 import ./game { Game, Hunt, Sheet, is_same_apart_from }
+import ./ledger { Amount }
 import ./manual
 import ./market { Leg, Offer, Quote, Slot }
 import ./race { Race }
@@ -344,6 +345,7 @@ pub fn Room.play(edit self, client: ClientId, move: Move) fails Refused {
       :clear => @clear_slip(seat)
       :submit => @submit(seat)
       :pass => @pass(seat, "passes")
+      :give(amount, receiver) => @give(seat, receiver, amount)
     }
   } catch game.Refusal(refusal) {
     fail Refused { reason: view.refusal(@names(), refusal) }
@@ -549,7 +551,7 @@ fn Room.finish_turn(edit self, seat: Seat) {
 
 fn Room.add_to_slip(edit self, seat: Seat, trade: Trade) {
   Trade { side, tickets, slot, maker: name } = trade
-  maker = @names().find(name) else fail Refused { reason: "There's no {name} at this table." }
+  maker = @seat_named(name)
   @running().add_leg(seat, Leg { offer: Offer { side, slot, maker }, tickets })
   @tell(seat, @slip(seat))
 }
@@ -573,6 +575,12 @@ fn Room.pass(edit self, seat: Seat, verb: Str) {
   @running().pass(seat)
   @announce("{@players[seat].name} {verb}.\n")
   @begin_turn()
+}
+
+fn Room.give(edit self, giver: Seat, name: Name, amount: Amount) {
+  receiver = @seat_named(name)
+  @running().give(giver, receiver, amount)
+  @announce(view.gift(@names(), @running().ledger.chips, giver, receiver, amount))
 }
 
 // Now that it's too late to use them, shows each person a sure thing that was still on offer.
@@ -670,6 +678,10 @@ fn Room.seating(self) -> Text { "At table {@name}: {@names().join(", ")}.\n" }
 fn Room.seat_of(self, client: ClientId) -> Seat {
   @players.find_where(player => player.occupant == :person(client))
     else panic("the hall only sends a table its own clients")
+}
+
+fn Room.seat_named(self, name: Name) -> Seat fails Refused {
+  @names().find(name) else fail Refused { reason: "There's no {name} at this table." }
 }
 
 fn Room.tell(edit self, seat: Seat, text: Str) {

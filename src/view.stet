@@ -129,6 +129,12 @@ pub fn verdict(market: Market, names: [Text], hunter: Seat, placed: Placed) -> T
   "{names[hunter]} places a bundle:\n{legs(market, names, placed.legs)}{finding}\n"
 }
 
+// `chips` is what everyone has after the gift.
+pub fn gift(names: [Text], chips: [Int], giver: Seat, receiver: Seat, amount: Int) -> Text {
+  "{names[giver]} gives {names[receiver]} {in_chips(amount)}. "
+    + "{names[giver]} has {chips[giver]}, and {names[receiver]} has {chips[receiver]}.\n"
+}
+
 // Like every other count of chips, this has no commas.
 fn in_chips(count: Int) -> Text {
   if count == 1 { "1 chip" } else { "{count} chips" }

@@ -58,3 +58,6 @@ test "a player's bets leave out other people's, and are netted together" {
 
 expect refusal([], :cannot_give(:only_has(1))) == "You only have 1 chip."
 expect refusal([], :cannot_give(:only_has(1000))) == "You only have 1000 chips."
+
+expect gift(["ann", "bo", "cy"], [1499, 0, 1], 2, 0, 1000)
+  == "cy gives ann 1000 chips. cy has 1, and ann has 1499.\n"
