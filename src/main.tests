@@ -880,3 +880,193 @@ test "a gift that can't be made is refused in private, for the first reason" wit
 }
 
 expect manual.help.contains("\ngive 50 to NAME ")
+
+// Has Ann and Bo pass all of their turns. A pass out of turn is refused.
+fn pass_every_turn() {
+  for _ in 0..3 {
+    for name in ["ann", "bo"] { _ = send(name, "pass") }
+  }
+}
+
+// Takes Ann and Bo from the pricing to the race, with no bets.
+fn skip_to_race() {
+  for name in ["ann", "bo"] { _ = send(name, "{prices(40, 40)}\nready") }
+  pass_every_turn()
+}
+
+const out_of_gifts = "! You've made your 3 gifts for this round.\n"
+
+test "three gifts last until the next pricing, even for someone who rejoins" with scenarios {
+  with_server(() => {
+    (anns_line, _) = start_at_den()
+    _ = send("ann", "give 10 to bo\ngive 10 to bo\n{prices(30, 40)}\nready")
+    _ = send("bo", "{prices(30, 40)}\nready")
+    expect send("ann", "give 10 to bo\ngive 10 to bo")
+      .ends_with("ann has 470, and bo has 530.\n{out_of_gifts}")
+
+    pass_every_turn()
+    _ = receive_until("ann", "They finish")
+    expect send("ann", "give 10 to bo") == out_of_gifts
+    close("ann")
+    expect send("ann", "{anns_line}\ngive 10 to bo").ends_with("no bets.\n{out_of_gifts}")
+    expect send("bo", "give 10 to ann").ends_with("bo has 520, and ann has 480.\n")
+
+    _ = receive_until("ann", "Round 2 of 3: post")
+    expect send("ann", "give 10 to bo") == "ann gives bo 10 chips. ann has 470, and bo has 530.\n"
+  })
+}
+
+test "a gift can cover a refused bundle, and leaves the turn and its slip alone" with scenarios {
+  with_server(() => {
+    _ = start_at_den()
+    _ = send("ann", "give 450 to bo\n{prices(30, 40)}\nready")
+    _ = send("bo", "{prices(50, 60)}\nready")
+    start = checkpoint().at
+    expect send("ann", "buy 1 A from bo\nsubmit").contains("! ann couldn't pay")
+
+    wait_until(start, 30s)
+    expect send("bo", "give 10 to ann") == "bo gives ann 10 chips. bo has 940, and ann has 60.\n"
+    seen = send("ann", "look")
+    expect seen.contains("Your slip:\n  buy 1 A from bo at 60")
+      and seen.ends_with(" 90 seconds left.\n")
+    expect send("ann", "submit").starts_with("ann places a bundle:\n  buy 1 A from bo at 60")
+  })
+}
+
+// Starts a game in which Bo buys 2 A from Ann at 40.
+fn start_with_bet() {
+  _ = start_at_den()
+  for name in ["ann", "bo"] { _ = send(name, "{prices(30, 40)}\nready") }
+  _ = send("ann", "pass")
+  _ = send("bo", "buy 2 a ann\nsubmit")
+  for name in ["ann", "bo"] { _ = receive(name) }
+}
+
+// The `bets` and `chips` columns of a player's row in a race's results.
+fn result_of(name: Str, results: Str) -> Text {
+  standings = results.cut_text("bets  chips").1 else panic("no standings in {results}")
+  line_after("  {name} ", standings).words().list().join(" ")
+}
+
+test "a gift isn't counted as a bet, however the race ends" with scenarios {
+  set_time_limit(120s)
+  var outcomes = Set<Bool>(), seed: u64 = 0
+  while outcomes.size < 2 {
+    seed += 1
+    with Random = FakeRandom { seed } {
+      with_server(() => {
+        start_with_bet()
+        expect send("ann", "give 50 to bo\nbets").ends_with("Worst case: -120. Best case: +80.\n")
+        pass_every_turn()
+        seen = receive_until("ann", "They finish")
+        is_true = seen.contains("  A  TRUE")
+        expect result_of("ann", seen) == if is_true { "-120 330" } else { "+80 530" }
+        expect result_of("bo", seen) == if is_true { "+120 670" } else { "-80 470" }
+        outcomes.add(is_true)
+      })
+    }
+  }
+}
+
+test "chips that a bet could lose can't be given until it's settled" with scenarios {
+  with_server(() => {
+    start_with_bet()
+    expect send("ann", "give 501 to bo") == "! You only have 500 chips.\n"
+    expect send("ann", "give 381 to bo")
+      == "! Your bets could lose 120, so you can only spare 380 chips.\n"
+    expect receive("bo") == ""
+    expect send("ann", "give 380 to bo").ends_with("ann has 120, and bo has 880.\n")
+
+    pass_every_turn()
+    _ = receive_until("ann", "After 2 rolls")
+    expect send("ann", "give 1 to bo")
+      == "! Your bets could lose 120, so you can only spare 0 chips.\n"
+    _ = receive_until("bo", "They finish")
+    expect send("bo", "give 800 to ann").contains("bo gives ann 800 chips.")
+  })
+}
+
+test "a robot or an absent player can be given chips, and announced turns stand" with scenarios {
+  with_server(() => {
+    _ = send("ann", "join ann den")
+    bos_line = way_back(send("bo", "join bo den\nrobots 1\nstart"))
+    close("bo")
+    expect receive("ann").ends_with("bo is cut off. Their seat is held for 90 seconds.\n")
+    expect send("ann", "give 20 to aesop\ngive 30 to bo")
+      == "ann gives aesop 20 chips. ann has 480, and aesop has 520.\n"
+        + "ann gives bo 30 chips. ann has 450, and bo has 530.\n"
+    expect send("bo", "{bos_line}\n{prices(45, 55)}\nready").contains("You have 530 chips.")
+    expect send("ann", "{prices(45, 55)}\nready")
+      .contains("Turns: ann, aesop, bo, bo, aesop, ann.\n")
+
+    expect send("ann", "give 100 to aesop").ends_with("ann has 350, and aesop has 620.\n")
+    expect send("ann", "pass") == "ann passes.\naesop is hunting.\n"
+    _ = receive_until("bo", "Your turn.")
+    expect send("bo", "pass\npass").ends_with("bo passes.\naesop is hunting.\n")
+    _ = receive_until("ann", "Your turn.")
+    expect send("ann", "pass").contains("No more bets.")
+  })
+}
+
+test "a gift in the last race decides the game, and the next starts afresh" with scenarios {
+  set_time_limit(120s)
+  with_server(() => {
+    _ = start_at_den()
+    for round in 1..=3 {
+      if round > 1 { _ = receive_until("ann", "Round {round} of 3: post") }
+      skip_to_race()
+    }
+
+    _ = receive_until("ann", "After 2 rolls")
+    _ = send("ann", "give 1 to bo")
+    seen = receive_until("ann", "play again")
+    expect result_of("ann", seen) == "0 499" and result_of("bo", seen) == "0 501"
+    expect seen.contains("\nbo wins with 501 chips!\n")
+
+    expect send("ann", "give 1 to bo") == "! The game hasn't started. Type start.\n"
+    expect send("ann", "start\n{"give 1 to bo\n".repeat(4)}")
+      .ends_with("ann has 497, and bo has 503.\n{out_of_gifts}")
+    expect send("bo", "give 1 to ann\n".repeat(4))
+      .ends_with("bo has 500, and ann has 500.\n{out_of_gifts}")
+  })
+}
+
+test "a connection that has lost its seat can't give that seat's chips" with scenarios {
+  with_server(() => {
+    (anns_line, bos_line) = start_at_den()
+    _ = send("ann2", anns_line)
+    _ = send("bo", "leave")
+    for name in ["ann", "bo"] {
+      expect send(name, "give 50 to bo").ends_with("! Sit down first: join NAME.\n")
+    }
+
+    expect send("ann2", "give 1 to bo").ends_with("ann has 499, and bo has 501.\n")
+    expect send("bo", bos_line).contains("You have 501 chips.")
+  })
+}
+
+test "a gift and a bundle that arrive at once can't both use the same chips" with scenarios {
+  with_server(() => {
+    lap = start_hunt([("ann", 50), ("bo", 50), ("cy", 50)])
+    _ = send(lap[0], "buy a {lap[1]}")
+    lines: List<Text> = ["submit", "give 451 to {lap[2]}"]
+    replies = simulate(only: [], () => tasks.map_index(2, i => send(lap[i], lines[i])))
+    expect replies[0].contains("! {lap[1]} couldn't pay") != replies[1].contains("spare 450 chips.")
+    seen = receive(lap[2])
+    expect seen.contains("places a bundle") != seen.contains(" gives ")
+  })
+}
+
+test "players who all give at once each make three gifts, and no chip is lost" with scenarios {
+  with_server(() => {
+    names = ["ann", "bo", "cy"]
+    start_game(names)
+    _ = simulate(only: [], () => {
+      tasks.map_index(3, i => send(names[i], "give {i + 1} to {names[(i + 1) % 3]}\n".repeat(5)))
+    })
+
+    for i, chips in [506, 497, 497] {
+      expect send(names[i], "look").contains("You have {chips} chips.")
+    }
+  })
+}
