@@ -1,7 +1,8 @@
 import clock { FakeRandom }
 import tasks
 import ./command
-import ./order { Order }
+import ./ledger { Ledger }
+import ./order { Order, orders }
 
 // A client's id is the seat that they first take.
 const people: [Str; _] = ["ann", "bo", "cy"]
@@ -77,9 +78,14 @@ fn random_trade(edit rng: Rng) -> Text {
   "{side} {rng.between(1, 3)} {view.letter(rng.below(5))} {maker}"
 }
 
+fn random_gift(edit rng: Rng) -> Text {
+  receiver = if rng.chance(0.2) { "aesop" } else { people[rng.below(3)] }
+  "give {rng.between(1, 600)} to {receiver}"
+}
+
 // Any move, whether or not it's the time for it.
 fn random_line(edit rng: Rng) -> Text {
-  match rng.below(12) {
+  match rng.below(13) {
     0 => if rng.chance(0.5) { "look" } else { "bets" }
     1 => if rng.chance(0.5) { "start" } else { "robots 1" }
     2 => "price {view.letter(rng.below(5))} {random_quote(edit rng)}"
@@ -88,6 +94,7 @@ fn random_line(edit rng: Rng) -> Text {
     5 => "clear"
     6 | 7 => "submit"
     8 => "pass"
+    9 => random_gift(edit rng)
     else => random_trade(edit rng)
   }
 }
@@ -211,6 +218,7 @@ test "however people drop and return, no time is gained and no robot acts too so
     after = room.game else break
     expect after.ledger == before.ledger
       or (mover is not none and mover == before.hunter())
+      or (mover is some(giver) and is_gift_from(giver, before.ledger, after.ledger))
       or (before.phase is :racing(_) and after.phase is :settled)
     for other, presence in model {
       expect room.is_seated(other) == (presence is :here)
@@ -221,6 +229,12 @@ test "however people drop and return, no time is gained and no robot acts too so
 
   expect room.names()
     == [0, 1, 2].filter(seat => model[seat] is :here).map(seat => Text(people[seat]))
+}
+
+fn is_gift_from(giver: Seat, before: Ledger, after: Ledger) -> Bool {
+  after.bets == before.bets
+    and after.chips.sum() == before.chips.sum()
+    and [0, 1, 2].all(seat => seat == giver or after.chips[seat] >= before.chips[seat])
 }
 
 fn is_untouched(seat: Seat, before: Game, after: Game) -> Bool {
@@ -540,4 +554,55 @@ test "a seat takes 5 rejoins at once and then one a second, whatever others do" 
   _ = tasks.sleep(1s)
   room.come_back(0)
   expect room.come_back(0) fails too_often
+}
+
+// The most that a player can give and still pay, found by trying every finishing order.
+fn spare_chips(held: Ledger, seat: Seat) -> Int {
+  var spare = held.chips[seat]
+  for order in orders.list {
+    spare = min(spare, held.chips[seat] + bet.gain(held.bets, seat, order))
+  }
+
+  spare
+}
+
+// Gifts are often of all that's spare, so the robots have to play on among people with nothing.
+test "in a whole game, a gift is made just when the rules allow, and changes only chips" (
+  seed: Int,
+) {
+  set_time_limit(120s)
+  var rng = random.new(seed), room = new_game(robot_count: 1)
+  var round = 1, gifts = List.filled(3, 0)
+  while room.game is not none {
+    if room.running().round > round {
+      round += 1
+      gifts = List.filled(3, 0)
+    }
+
+    (giver, receiver) = (rng.below(3), rng.below(4))
+    if rng.chance(0.3) {
+      room.advance()
+    } else if rng.chance(0.6) {
+      for line in [random_trade(edit rng), "submit"] { room.attempt(giver, line) }
+    } else {
+      _ = room.take_notices()
+      before = copy room
+      var chips = copy before.running().ledger.chips
+      spare = spare_chips(before.running().ledger, giver)
+      amount = [spare, spare + 1, rng.between(1, 300)][rng.below(3)]
+      is_allowed = 1 <= amount <= spare and giver != receiver and gifts[giver] < 3
+      room.attempt(giver, "give {amount} to {room.players[receiver].name}")
+      expect room.take_notices().map(each => each.client)
+        == if is_allowed { [0, 1, 2] } else { [giver] }
+      if is_allowed {
+        gifts[giver] += 1
+        chips[giver] -= amount
+        chips[receiver] += amount
+      }
+
+      expect room.running().ledger.chips == chips and chips.all(count => count >= 0)
+      expect room.running().ledger.bets == before.running().ledger.bets
+      expect room.running().phase == before.running().phase and room.deadline == before.deadline
+    }
+  }
 }
