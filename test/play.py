@@ -2,8 +2,9 @@
 """Plays at 40 full tables of the built server at once, over real sockets.
 
 A model that knows only the rules, and reads the claims from their English, predicts the answer to
-each bundle, the bets that a returning player is shown, and everyone's chips after the race. Before
-that, more games are dropped than the server keeps. The argument is how many rounds to play, 1 to 3.
+each bundle and gift, the bets that a returning player is shown, and everyone's chips after the race.
+Before that, more games are dropped than the server keeps. The argument is how many rounds to play,
+1 to 3.
 """
 import asyncio
 import collections
@@ -34,6 +35,10 @@ def is_true(claim, order):
         case [a, "beats", *others]:
             return all(b in order[order.index(a) + 1 :] for b in others[::2])
     raise AssertionError(f"an unknown claim: {claim}")
+
+
+def in_chips(count):
+    return "1 chip" if count == 1 else f"{count} chips"
 
 
 class Client:
@@ -75,6 +80,7 @@ class Round:
         self.claims, self.prices = {}, {}
         self.bets = {name: [] for name in NAMES}
         self.left = collections.defaultdict(lambda: 3)
+        self.gifts = collections.Counter()
         self.gains = {name: [0] * len(ORDERS) for name in NAMES}
 
     async def post_prices(self):
@@ -123,9 +129,37 @@ class Round:
         total = f"Worst case: {worst}. Best case: {best}." if shown else "You have no bets."
         assert line[0] == total, (line[0], total)
 
+    async def give(self, giver):
+        receiver = self.rng.choice([name for name in NAMES if name != giver])
+        has, loss = self.chips[giver], max(-min(self.gains[giver]), 0)
+        spare = has - loss
+        amount = max(self.rng.choice([1, 20, 50, spare, spare + 1, 10**490]), 1)
+        if self.gifts[giver] == 3:
+            kind, expected = "fourth gift", "! You've made your 3 gifts for this round."
+        elif amount > has:
+            kind, expected = "too few chips", f"! You only have {in_chips(has)}."
+        elif amount > spare:
+            kind = "at stake"
+            expected = f"! Your bets could lose {loss}, so you can only spare {in_chips(spare)}."
+        else:
+            self.gifts[giver] += 1
+            self.chips[giver] -= amount
+            self.chips[receiver] += amount
+            kind, expected = "gift", (
+                f"{giver} gives {receiver} {in_chips(amount)}. "
+                f"{giver} has {self.chips[giver]}, and {receiver} has {self.chips[receiver]}."
+            )
+
+        self.clients[giver].send(f"give {amount} to {receiver}")
+        answer = (await self.clients[giver].find(rf"^({giver} gives|!) .*"))[0]
+        assert answer == expected, (answer, expected)
+        answers[kind] += 1
+
     async def take_turn(self, hunter):
         client, bundle = self.clients[hunter], self.choose_bundle(hunter)
         await client.find("Your turn")
+        for _ in range(self.rng.choice([0, 0, 1, 5])):
+            await self.give(hunter)
         for (side, letter, maker), tickets in bundle.items():
             client.send(f"{side} {tickets} {letter} {maker}")
         if self.rng.random() < 0.5:
@@ -218,7 +252,7 @@ async def main():
         server.terminate()
         code = await server.wait()
     assert code == 0, f"the server exited with {code}"
-    assert len(answers) == 3, f"some kind of answer was never tried: {answers}"
+    assert len(answers) == 7, f"some kind of answer was never tried: {answers}"
     print(dict(answers))
 
 
