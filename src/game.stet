@@ -360,11 +360,7 @@ fn Game.check_turn(self, seat: Seat) fails Refusal {
 // A gift can be made in any phase, and on anyone's turn.
 pub fn Game.give(edit self, giver: Seat, receiver: Seat, amount: Amount) fails Refusal {
   // There's no other reason to refuse one, so a refusal says nothing of how a race will end.
-  claim succeeds
-    == (giver != receiver
-      and (old @gifts_made)[giver] < 3
-      and can_spare(old @ledger, giver, amount))
-
+  claim succeeds == (old self).allows_gift(giver, receiver, amount)
   claim @phase == old @phase
   claim if fails { self == old self }
   claim if succeeds {
@@ -376,6 +372,11 @@ pub fn Game.give(edit self, giver: Seat, receiver: Seat, amount: Amount) fails R
   if @gifts_made[giver] >= gifts_per_round { fail Refusal.out_of_gifts }
   @ledger.give(giver, receiver, amount) catch reason { fail Refusal.cannot_give(reason) }
   @gifts_made[giver] += 1
+}
+
+pub spec fn Game.allows_gift(self, giver: Int, receiver: Int, amount: Int) -> Bool {
+  made = @gifts_made.get(giver) else return false
+  giver != receiver and made < 3 and can_spare(@ledger, giver, amount)
 }
 
 pub spec fn Game.is_betting_over(self) -> Bool {

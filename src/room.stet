@@ -7,7 +7,7 @@ import ./bet { Seat }
 import ./command { Move, Name, Refused, Trade, no_such_seat }
 import ./finder
 import ./game { Game, Hunt, Sheet, is_same_apart_from }
-import ./ledger { Amount }
+import ./ledger { Amount, is_gift }
 import ./manual
 import ./market { Leg, Offer, Quote, Slot }
 import ./race { Race }
@@ -309,7 +309,29 @@ pub fn Room.play(edit self, client: ClientId, move: Move) fails Refused {
   claim if old @game is some(before) {
     @players == old @players
       and @game is some(after)
-      and (move is :submit or after.ledger == before.ledger)
+      and (move is :submit | :give(_, _) or after.ledger == before.ledger)
+  }
+
+  // A gift goes from its sender's own seat to the one that they named, and takes nobody's time.
+  claim if move is :give(amount, name) and old @game is some(before) {
+    @game is some(after)
+      and after.phase == before.phase
+      and @deadline == old @deadline
+      and (succeeds or (after == before and @notices == old @notices))
+      and @players.find_where(player => player.occupant == :person(client)) is some(giver)
+      and if @players.find_where(player => player.name == name) is some(receiver) {
+        succeeds == before.allows_gift(giver, receiver, amount)
+          and (fails or is_gift(giver, receiver, amount, before.ledger, after.ledger))
+      } else {
+        fails
+      }
+  }
+
+  // No move costs anyone else a chip.
+  claim if old @game is some(before) and @game is some(after) {
+    every seat, chips in before.ledger.chips {
+      after.ledger.chips[seat] >= chips or @players.get(seat)?.occupant == :person(client)
+    }
   }
 
   // The only move that unseals the prices is the last player's `ready`.
@@ -324,7 +346,8 @@ pub fn Room.play(edit self, client: ClientId, move: Move) fails Refused {
   claim if old @game is some(before) and before.hunter() is some(hunter) {
     @players.get(hunter)?.occupant == :person(client)
       or (@game is some(after)
-        and after.ledger == before.ledger
+        and (after.ledger == before.ledger
+          or (move is :give(_, _) and after.ledger.bets == before.ledger.bets))
         and after.stage() == before.stage())
   }
 
@@ -370,6 +393,9 @@ pub fn Room.advance(edit self) {
       and (old @players).get(hunter)?.occupant is some(:person(_) | :held(_)) {
     @game is some(after) and after.ledger == before.ledger
   }
+
+  // This is where robots move, and they never give.
+  claim Game.give never called
 
   match @running().phase {
     :pricing(_) => @begin_hunt()
@@ -578,6 +604,16 @@ fn Room.pass(edit self, seat: Seat, verb: Str) {
 }
 
 fn Room.give(edit self, giver: Seat, name: Name, amount: Amount) {
+  claim if succeeds {
+    @game is some(current)
+      and @names().find(name) is some(receiver)
+      and @notices
+        == old @notices + to_everyone(
+          @players,
+          view.gift(@names(), current.ledger.chips, giver, receiver, amount),
+        )
+  }
+
   receiver = @seat_named(name)
   @running().give(giver, receiver, amount)
   @announce(view.gift(@names(), @running().ledger.chips, giver, receiver, amount))
@@ -689,5 +725,17 @@ fn Room.tell(edit self, seat: Seat, text: Str) {
 }
 
 fn Room.announce(edit self, text: Str) {
-  for seat in 0..@players.size { @tell(seat, text) }
+  claim @notices == old @notices + to_everyone(@players, text)
+
+  for seat in 0..@players.size {
+    invariant @notices == old @notices + to_everyone(@players[..seat], text)
+
+    @tell(seat, text)
+  }
+}
+
+spec fn to_everyone(players: [Player], text: Str) -> [Notice] {
+  players.filter_map(player => {
+    if player.occupant is :person(client) { some(Notice { client, text }) } else { none }
+  })
 }

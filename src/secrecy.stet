@@ -12,6 +12,7 @@ spec fn look_alike(seat: Int, a: Room, b: Room) -> Bool {
     and one.ledger == other.ledger
     and one.round == other.round
     and one.cards == other.cards
+    and one.gifts_made == other.gifts_made
     and match (one.phase, other.phase) {
       (:pricing(these), :pricing(those)) => {
         these.get(seat) == those.get(seat)
@@ -85,7 +86,30 @@ pub fn answer_hides_secrets(
   }
 }
 
-// Those moves tell nobody else anything, and leave the table looking the same to every rival.
+// Nor does a gift, or its refusal, tell anyone at the table what the giver's rivals have hidden.
+pub fn gift_hides_secrets(
+  edit a: Room,
+  edit b: Room,
+  client: ClientId,
+  move: Move,
+  clock: StoppedClock,
+) -> Bool fails nothing {
+  proved require move is :give(_, _) and a.notices == b.notices
+  proved require a.players.find_where(player => player.occupant == :person(client)) is some(seat)
+    and look_alike(seat, a, b)
+  claim result
+
+  with Clock = clock {
+    (one, other) = (a.refusal_of(client, move), b.refusal_of(client, move))
+    prove (one is none) == (other is none)
+    prove one == other
+    prove a.game?.ledger.chips == b.game?.ledger.chips
+    prove a.notices.size == b.notices.size
+    one == other and a.notices == b.notices
+  }
+}
+
+// The private moves tell nobody else anything, and leave the table looking the same to every rival.
 pub fn private_move_is_unseen(
   edit room: Room,
   client: ClientId,
