@@ -32,6 +32,13 @@ only kept in memory.
 
 At any time in a game, `bets` lists your standing bets, with your worst and best case for them all.
 
+To help out someone else at the table, even a robot or a friend who's absent, give them chips:
+
+    give 50 to bo
+
+You can do that at any time in a game, three times a round. The chips move at once and for good, and
+everyone is told. You have to keep enough to pay for your standing bets in their worst case.
+
 ## If you're cut off
 When you sit down, you're privately given a line with a key in it. Keep it to yourself, and type it
 on a new connection to take your seat back:
@@ -60,8 +67,17 @@ rule out a panic, which undoes its step and ends at most one game and one connec
 - The board has the prices that each player posted, and a slip has the tickets that were put on it.
 - Settling gives each player exactly what their bets won or lost. It leaves the table's total
   unchanged, and nobody below zero.
-- Everyone starts with 500 chips. In a whole game, chips only move by settling or by the 50 that a
-  sure thing earns its hunter. A bet stands until its race is settled, even if a player leaves.
+- Everyone starts with 500 chips. In a whole game, chips only move by settling, by a gift or by the
+  50 that a sure thing earns its hunter. A bet stands until its race is settled, even if a player
+  leaves.
+
+**Gifts**
+- In a game, a gift is made exactly when it's to someone else at the table, its giver has made fewer
+  than three that round, and they have the chips and could still pay in every finishing order.
+- It moves exactly its amount, from its sender's seat to the one that they named, so the table's
+  total is unchanged. It changes no bet, price, slip, turn or deadline.
+- A refused gift changes nothing in the game, doesn't count, and is told to nobody else.
+- Nobody else's move costs you a chip before the race is settled, and robots never give.
 
 **Dice and time**
 - A round goes from pricing through its turns to one race, and is then settled. The dice aren't
@@ -85,6 +101,8 @@ rule out a panic, which undoes its step and ends at most one game and one connec
 - The answer to `look`, `bets`, `price`, `buy`, `sell` or `clear` is the same whatever the rivals'
   sealed prices and slips are, even if it's a refusal.
 - Those moves send nothing to anyone else, and don't change what a rival sees when they look.
+- A gift's announcement or refusal is the same whatever the giver's rivals have priced or put on
+  their slips.
 - The only move that unseals the prices is the last player's `ready`. Someone's leaving, or a hold's
   running out, doesn't unseal them while a person who's connected or held isn't ready.
 
@@ -95,8 +113,10 @@ rule out a panic, which undoes its step and ends at most one game and one connec
   and the search for sure things that were missed.
 - Reading commands, carrying out each valid move, and the wording and delivery of all that players
   are sent.
-- That the other moves, the announcements and the robots give away no sealed price or slip. Random
-  games are played twice with different secrets, and all that the rivals are sent is compared.
+- Which reason a refused gift is given, and that the `bets` column of the results leaves gifts out.
+- That the other moves, the other announcements and the robots give away no sealed price or slip,
+  and that a gift doesn't give away its giver's. Random games are played twice with different
+  secrets, and all that the rivals are sent is compared.
 - That keys are random and only sent to their owners, and that a connection whose seat is taken is
   left at no table.
 - That no robot takes the seat, or touches the prices or slip, of someone who's connected or held.
@@ -111,8 +131,8 @@ round only follows a settled one are checked at run time. The proof of a round's
 those checks. Nothing checks whether the time that a reply takes could give away a secret.
 
 test/play.py plays at 40 full tables of the built server, with players dropping and returning, and
-compares each verdict, list of bets, result and settlement with a separate model of the rules. It
-also drops 1,100 games, and finds just the first 1,000 kept.
+compares each verdict, gift, list of bets, result and settlement with a separate model of the rules.
+It also drops 1,100 games, and finds just the first 1,000 kept.
 
 ## The code
 Everything is in src/, with each module's tests beside it.
@@ -120,7 +140,7 @@ Everything is in src/, with each module's tests beside it.
 | Modules | Their job |
 |-|-|
 | order, race, card | Finishing orders, the dice, and the claims |
-| bet, ledger, market | What bets gain, who can pay, and the posted prices |
+| bet, ledger, market | What bets gain, who can pay or give, and the posted prices |
 | game | The phases of a round, and whose turn it is |
 | finder, robot | The search for sure things, and computer players |
 | command, view, manual | What players type and read |
