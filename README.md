@@ -54,7 +54,9 @@ seconds. The server keeps at most 1,000 tables with nobody connected.
 
 ## What's proved
 The proofs are about one table, once a line has been read and before any text is sent. They don't
-rule out a panic, which undoes its step and ends at most one game and one connection.
+cover how connections reach a table, or when it closes. Nor do they rule out a panic (a bug that
+stops the server partway through something), which is undone and ends at most one game and one
+connection.
 
 **Bets and chips**
 - A bundle is judged a sure thing, and earns the bonus, exactly when it gains chips in every
@@ -75,26 +77,31 @@ rule out a panic, which undoes its step and ends at most one game and one connec
 - In a game, a gift is made exactly when it's to someone else at the table, its giver has made fewer
   than three that round, and they have the chips and could still pay in every finishing order.
 - It moves exactly its amount, from its sender's seat to the one that they named, so the table's
-  total is unchanged. It changes no bet, price, slip, turn or deadline.
+  total is unchanged. It changes no bet, price, slip, turn or deadline. But nothing is kept back for
+  posted prices, so it can leave its giver unable to pay for a bundle that's still on your slip.
 - A refused gift changes nothing in the game, doesn't count, and is told to nobody else.
 - Nobody else's move costs you a chip before the race is settled, and robots never give.
 
 **Dice and time**
 - A round goes from pricing through its turns to one race, and is then settled. The dice aren't
   rolled until the last turn is over, and their seed is a random number that's drawn just then.
-- No move, and nobody's leaving or being cut off, puts off a deadline without taking the game to a
-  later stage.
+- Nobody can get more time for the pricing or for a turn by making a move, leaving or being cut off.
 - Coming back only changes the deadline in your own turn, to 2 minutes after that turn began.
   Nothing restarts a turn, or puts its deadline later than that.
-- When a table acts on its deadline, the game moves to a later stage, unless a race is being shown.
+- When a table acts on its deadline, the game moves on to the next turn or part of the round, unless
+  a race is still being shown.
 
 **Coming back**
 - A connection only gets an existing seat by giving its name and key, and then replaces whichever
-  had it. A table only refuses the right name and key if that seat's own rejoins are used up.
-- Being cut off and coming back change no chip, bet, price or slip. A hold's running out moves no
-  chip and touches no bet.
-- A drop in a game holds that seat for 90 seconds. The step that ends a hold doesn't do so early, or
-  ahead of a deadline that came first. A turn that runs out during a hold places no bet.
+  had it.
+- If your seat is still there, and your new connection isn't at a table, the right name and key are
+  only refused when that seat is being taken back too often.
+- Being cut off and coming back change no chip, bet, price or slip. When a hold runs out, your chips
+  and bets are left as they were, though the robot that takes over can then price and bet for you.
+- Being cut off in a game starts a hold of 90 seconds on your seat. Its timer doesn't end it early,
+  or ahead of a deadline that came first. The seat is still lost if the game ends or the table
+  closes.
+- A turn that runs out while your seat is held places no bet.
 - When you come back, others are only told that you have, or that the seat was taken from them.
 
 **Secrets**
@@ -103,8 +110,8 @@ rule out a panic, which undoes its step and ends at most one game and one connec
 - Those moves send nothing to anyone else, and don't change what a rival sees when they look.
 - A gift's announcement or refusal is the same whatever the giver's rivals have priced or put on
   their slips.
-- The only move that unseals the prices is the last player's `ready`. Someone's leaving, or a hold's
-  running out, doesn't unseal them while a person who's connected or held isn't ready.
+- Until the time for pricing is up, no move, departure or end of a hold unseals the prices while a
+  person who's connected or held isn't ready. The only move that unseals them is the last `ready`.
 
 ## What's only tested
 - That each claim, such as "hare is in the top two", is true in the orders that its words say. The
