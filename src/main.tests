@@ -1070,3 +1070,23 @@ test "players who all give at once each make three gifts, and no chip is lost" w
     }
   })
 }
+
+const gifts_wait = "! Gifts have to wait until the betting is over.\n"
+
+test "a bookmaker can't give away their chips to get out of their prices" with scenarios {
+  with_server(() => {
+    start_game(["ann", "bo", "cy"])
+    for (name, bid) in [("ann", 10), ("bo", 70), ("cy", 45)] {
+      _ = send(name, "{prices(bid, bid + 10)}\nready")
+    }
+
+    pass_every_turn()  // It stops at Cy's.
+    _ = send("cy", "buy 3 A from ann\nsell 3 A to bo")
+    for name in ["ann", "bo"] { _ = receive(name) }
+
+    expect send("ann", "give 500 to bo") == gifts_wait
+    expect receive("bo") == "" and receive("cy") == ""
+    expect send("cy", "submit").contains("A SURE THING! It gains at least 150 in all")
+    expect line_after("  cy ", send("cy", "look")).words().first() == "550"
+  })
+}
