@@ -39,6 +39,12 @@ pub type Game {
   claim if @phase is :hunting(hunt) { hunt.market.cards == @cards }
   // Only a bundle, a gift and settling can move a chip or touch a bet. Those three say exactly how.
   claim every method except [submit, give, settle] { @ledger == old @ledger }
+  // Rivals can count on the chips behind a price: while the betting is open, nobody's go down.
+  claim every method {
+    if old @phase is :hunting(_) {
+      every seat, chips in (old @ledger).chips { @ledger.chips[seat] >= chips }
+    }
+  }
   claim every method except [give, next_round] { @gifts_made == old @gifts_made }
   claim every method except [next_round] { @round == old @round and @cards == old @cards }
   // A game never skips a stage or goes back to one, so a race can't be rerun or left unsettled.
