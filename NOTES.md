@@ -1,10 +1,7 @@
 # Notes
 
 ## Open questions about the spec
-- **May a bookmaker dodge bets by giving their chips away?** A gift has to leave enough for the bets
-  that stand, but nothing is kept back for posted prices or rivals' slips. So someone who sees that
-  they've mispriced can hand their chips to a friend, have bundles refused because they couldn't
-  pay, and be given the chips back. It's allowed, since gifts are for any time in a game.
+None.
 
 ## Rules that must always hold
 1. My bundle is called a sure thing, and gets the bonus, exactly when it gains chips in every
@@ -25,6 +22,7 @@
 9. A gift moves exactly its amount from giver to receiver, so the table's total is unchanged. A
    refused one changes nothing.
 10. Only I can give away my chips. A robot never gives, even when it plays my seat.
+11. While the betting is open, nobody's chips go down.
 
 ## Other rules
 The `rules` and `help` pages (src/manual.stet) give the stakes, the dice and the commands.
@@ -45,14 +43,17 @@ The `rules` and `help` pages (src/manual.stet) give the stakes, the dice and the
 - When the betting ends, each person is shown the best sure thing of up to three single tickets
   that was still open to them, if there's one at the best prices.
 - A player with no chips stays in, and can be on either side of bets that can't put them in debt.
-- A gift is 1 chip or more, at any time in a game, to anyone else at the table, even a robot or
-  someone who's absent. Everyone is told of it, with what the two then have.
+- A gift is 1 chip or more, to anyone else at the table, even a robot or someone who's absent.
+  Everyone is told of it, with what the two then have.
+- Gifts are refused from when the board is shown until the hunt's last turn ends.
+- A gift made before the board is shown may leave its giver unable to pay for bets at their prices.
 - Each seat has three gifts a round, from the start of its pricing until the next one's. Refused ones
   don't count, and rejoining gives none back.
-- A gift ends no turn, changes no clock and reorders no announced turns. It counts towards who hunts
-  first in later hunts and who wins, but not in the `bets` column of the results.
+- A gift changes no clock. It counts towards who hunts first in later hunts and who wins, but not
+  in the `bets` column of the results.
 - A gift is refused for the first of these: a bad form or amount, no table or game, an unknown name,
-  my own name, a fourth gift, more than I have, and more than my standing bets leave spare.
+  my own name, the wrong time, a fourth gift, more than I have, and more than my standing bets leave
+  spare.
 - Until a race is settled, what I can spare goes by my worst case in all finishing orders, even once
   the pictures show how it ends. Winnings can't be given before they're paid, even if they're sure.
 - In `give`, a word that can't be a name is a bad form, and an amount of any length is a number.

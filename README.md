@@ -36,7 +36,7 @@ To help out someone else at the table, even a robot or a friend who's absent, gi
 
     give 50 to bo
 
-You can do that at any time in a game, three times a round. The chips move at once and for good, and
+You can do that three times a round, but not during a hunt. The chips move at once and for good, and
 everyone is told. You have to keep enough to pay for your standing bets in their worst case.
 
 ## If you're cut off
@@ -67,6 +67,7 @@ connection.
   the board's prices. Otherwise nothing changes.
 - No rival's move can place your slip or end your turn, and running out of time places no bet.
 - The board has the prices that each player posted, and a slip has the tickets that were put on it.
+- While the betting is open, nobody's chips go down.
 - Settling gives each player exactly what their bets won or lost. It leaves the table's total
   unchanged, and nobody below zero.
 - Everyone starts with 500 chips. In a whole game, chips only move by settling, by a gift or by the
@@ -74,11 +75,11 @@ connection.
   leaves.
 
 **Gifts**
-- In a game, a gift is made exactly when it's to someone else at the table, its giver has made fewer
-  than three that round, and they have the chips and could still pay in every finishing order.
+- In a game, a gift is made exactly when it's to someone else at the table, it isn't during a hunt,
+  its giver has made fewer than three that round, and they have the chips and could still pay in
+  every finishing order.
 - It moves exactly its amount, from its sender's seat to the one that they named, so the table's
-  total is unchanged. It changes no bet, price, slip, turn or deadline. But nothing is kept back for
-  posted prices, so it can leave its giver unable to pay for a bundle that's still on your slip.
+  total is unchanged. It changes no bet, price, slip, turn or deadline.
 - A refused gift changes nothing in the game, doesn't count, and is told to nobody else.
 - Nobody else's move costs you a chip before the race is settled, and robots never give.
 

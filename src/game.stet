@@ -99,6 +99,7 @@ pub type Refusal =
   | unavailable(Unavailable)
   | cannot_pay(Shortfall)
   | gift_to_self
+  | betting_open
   | out_of_gifts
   | cannot_give(Unaffordable)
 
@@ -363,7 +364,7 @@ fn Game.check_turn(self, seat: Seat) fails Refusal {
   if @hunter() != seat { fail Refusal.not_your_turn }
 }
 
-// A gift can be made in any phase, and on anyone's turn.
+// A gift in a hunt would let a bookmaker get out of their prices.
 pub fn Game.give(edit self, giver: Seat, receiver: Seat, amount: Amount) fails Refusal {
   // There's no other reason to refuse one, so a refusal says nothing of how a race will end.
   claim succeeds == (old self).allows_gift(giver, receiver, amount)
@@ -375,6 +376,7 @@ pub fn Game.give(edit self, giver: Seat, receiver: Seat, amount: Amount) fails R
   }
 
   if giver == receiver { fail Refusal.gift_to_self }
+  if @phase is :hunting(_) { fail Refusal.betting_open }
   if @gifts_made[giver] >= gifts_per_round { fail Refusal.out_of_gifts }
   @ledger.give(giver, receiver, amount) catch reason { fail Refusal.cannot_give(reason) }
   @gifts_made[giver] += 1
@@ -382,7 +384,10 @@ pub fn Game.give(edit self, giver: Seat, receiver: Seat, amount: Amount) fails R
 
 pub spec fn Game.allows_gift(self, giver: Int, receiver: Int, amount: Int) -> Bool {
   made = @gifts_made.get(giver) else return false
-  giver != receiver and made < 3 and can_spare(@ledger, giver, amount)
+  giver != receiver
+    and @stage() is not :turn(_, _)
+    and made < 3
+    and can_spare(@ledger, giver, amount)
 }
 
 pub spec fn Game.is_betting_over(self) -> Bool {

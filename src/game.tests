@@ -103,11 +103,12 @@ test "each seat has three gifts from one pricing to the next, and refused ones d
   expect game.give(0, 1, 600) fails :cannot_give(:only_has(500))
   game.give(0, 1, 1)
   game.open_market(edit rng)
-  game.give(0, 1, 2)
+  expect game.give(0, 1, 2) fails :betting_open
   while game.hunter() is some(seat) { game.pass(seat) }
   game.run_race(edit rng)
-  game.give(0, 1, 3)
+  game.give(0, 1, 2)
   game.settle()
+  game.give(0, 1, 3)
   expect game.give(0, 0, 600) fails :gift_to_self
   expect game.give(0, 1, 600) fails :out_of_gifts
   for _ in 0..3 { game.give(1, 0, 10) }

@@ -895,16 +895,16 @@ fn skip_to_race() {
 }
 
 const out_of_gifts = "! You've made your 3 gifts for this round.\n"
+const gifts_wait = "! Gifts have to wait until the betting is over.\n"
 
 test "three gifts last until the next pricing, even for someone who rejoins" with scenarios {
   with_server(() => {
     (anns_line, _) = start_at_den()
-    _ = send("ann", "give 10 to bo\ngive 10 to bo\n{prices(30, 40)}\nready")
-    _ = send("bo", "{prices(30, 40)}\nready")
+    _ = send("ann", "give 10 to bo\ngive 10 to bo")
+    skip_to_race()
     expect send("ann", "give 10 to bo\ngive 10 to bo")
       .ends_with("ann has 470, and bo has 530.\n{out_of_gifts}")
 
-    pass_every_turn()
     _ = receive_until("ann", "They finish")
     expect send("ann", "give 10 to bo") == out_of_gifts
     close("ann")
@@ -916,7 +916,7 @@ test "three gifts last until the next pricing, even for someone who rejoins" wit
   })
 }
 
-test "a gift can cover a refused bundle, and leaves the turn and its slip alone" with scenarios {
+test "a gift can't cover a refused bundle, and leaves the turn and its slip alone" with scenarios {
   with_server(() => {
     _ = start_at_den()
     _ = send("ann", "give 450 to bo\n{prices(30, 40)}\nready")
@@ -925,20 +925,20 @@ test "a gift can cover a refused bundle, and leaves the turn and its slip alone"
     expect send("ann", "buy 1 A from bo\nsubmit").contains("! ann couldn't pay")
 
     wait_until(start, 30s)
-    expect send("bo", "give 10 to ann") == "bo gives ann 10 chips. bo has 940, and ann has 60.\n"
+    expect send("bo", "give 10 to ann") == gifts_wait
     seen = send("ann", "look")
     expect seen.contains("Your slip:\n  buy 1 A from bo at 60")
       and seen.ends_with(" 90 seconds left.\n")
-    expect send("ann", "submit").starts_with("ann places a bundle:\n  buy 1 A from bo at 60")
+    expect send("ann", "submit").starts_with("! ann couldn't pay")
   })
 }
 
-// Starts a game in which Bo buys 2 A from Ann at 40.
-fn start_with_bet() {
-  _ = start_at_den()
+// Takes Ann and Bo from the pricing to the race, with Bo buying 2 A from Ann at 40.
+fn skip_to_race_with_bet() {
   for name in ["ann", "bo"] { _ = send(name, "{prices(30, 40)}\nready") }
   _ = send("ann", "pass")
   _ = send("bo", "buy 2 a ann\nsubmit")
+  pass_every_turn()
   for name in ["ann", "bo"] { _ = receive(name) }
 }
 
@@ -955,9 +955,9 @@ test "a gift isn't counted as a bet, however the race ends" with scenarios {
     seed += 1
     with Random = FakeRandom { seed } {
       with_server(() => {
-        start_with_bet()
+        _ = start_at_den()
+        skip_to_race_with_bet()
         expect send("ann", "give 50 to bo\nbets").ends_with("Worst case: -120. Best case: +80.\n")
-        pass_every_turn()
         seen = receive_until("ann", "They finish")
         is_true = seen.contains("  A  TRUE")
         expect result_of("ann", seen) == if is_true { "-120 330" } else { "+80 530" }
@@ -969,16 +969,22 @@ test "a gift isn't counted as a bet, however the race ends" with scenarios {
 }
 
 test "chips that a bet could lose can't be given until it's settled" with scenarios {
+  is_second_round = each(false, true)
   with_server(() => {
-    start_with_bet()
+    _ = start_at_den()
+    if is_second_round {
+      skip_to_race()
+      _ = receive_until("ann", "Round 2 of 3: post")
+    }
+
+    skip_to_race_with_bet()
     expect send("ann", "give 501 to bo") == "! You only have 500 chips.\n"
     expect send("ann", "give 381 to bo")
       == "! Your bets could lose 120, so you can only spare 380 chips.\n"
     expect receive("bo") == ""
     expect send("ann", "give 380 to bo").ends_with("ann has 120, and bo has 880.\n")
 
-    pass_every_turn()
-    _ = receive_until("ann", "After 2 rolls")
+    _ = receive_until("ann", "After 4 rolls")
     expect send("ann", "give 1 to bo")
       == "! Your bets could lose 120, so you can only spare 0 chips.\n"
     _ = receive_until("bo", "They finish")
@@ -986,7 +992,8 @@ test "chips that a bet could lose can't be given until it's settled" with scenar
   })
 }
 
-test "a robot or an absent player can be given chips, and announced turns stand" with scenarios {
+test "a robot or an absent player can be given chips, which count towards the turns"
+    with scenarios {
   with_server(() => {
     _ = send("ann", "join ann den")
     bos_line = way_back(send("bo", "join bo den\nrobots 1\nstart"))
@@ -999,7 +1006,7 @@ test "a robot or an absent player can be given chips, and announced turns stand"
     expect send("ann", "{prices(45, 55)}\nready")
       .contains("Turns: ann, aesop, bo, bo, aesop, ann.\n")
 
-    expect send("ann", "give 100 to aesop").ends_with("ann has 350, and aesop has 620.\n")
+    expect send("ann", "give 100 to aesop") == gifts_wait
     expect send("ann", "pass") == "ann passes.\naesop is hunting.\n"
     _ = receive_until("bo", "Your turn.")
     expect send("bo", "pass\npass").ends_with("bo passes.\naesop is hunting.\n")
@@ -1045,15 +1052,30 @@ test "a connection that has lost its seat can't give that seat's chips" with sce
   })
 }
 
-test "a gift and a bundle that arrive at once can't both use the same chips" with scenarios {
+test "a gift that arrives with the last bundle can't use the same chips" with scenarios {
   with_server(() => {
     lap = start_hunt([("ann", 50), ("bo", 50), ("cy", 50)])
+    for name in lap + [lap[2], lap[1]] { _ = send(name, "pass") }
     _ = send(lap[0], "buy a {lap[1]}")
     lines: List<Text> = ["submit", "give 451 to {lap[2]}"]
     replies = simulate(only: [], () => tasks.map_index(2, i => send(lap[i], lines[i])))
-    expect replies[0].contains("! {lap[1]} couldn't pay") != replies[1].contains("spare 450 chips.")
+    expect replies[1].contains(gifts_wait) != replies[1].contains("spare 450 chips.")
     seen = receive(lap[2])
-    expect seen.contains("places a bundle") != seen.contains(" gives ")
+    expect seen.contains("places a bundle") and not seen.contains(" gives ")
+  })
+}
+
+test "a gift that arrives with the last ready is on the board, or else refused" with scenarios {
+  with_server(() => {
+    _ = start_at_den()
+    _ = send("ann", "{prices(30, 40)}\nready")
+    _ = send("bo", prices(30, 40))
+    lines = [("ann", "give 500 to bo"), ("bo", "ready")]
+    replies = simulate(only: [], () => tasks.map(lines, ((name, line)) => send(name, line)))
+    chips = if replies[0].contains(gifts_wait) { "500" } else { "0" }
+    for board in [replies[1], send("bo", "look")] {
+      expect line_after("  ann ", board).words().first() == chips
+    }
   })
 }
 
@@ -1071,8 +1093,6 @@ test "players who all give at once each make three gifts, and no chip is lost" w
   })
 }
 
-const gifts_wait = "! Gifts have to wait until the betting is over.\n"
-
 test "a bookmaker can't give away their chips to get out of their prices" with scenarios {
   with_server(() => {
     start_game(["ann", "bo", "cy"])
@@ -1088,5 +1108,27 @@ test "a bookmaker can't give away their chips to get out of their prices" with s
     expect receive("bo") == "" and receive("cy") == ""
     expect send("cy", "submit").contains("A SURE THING! It gains at least 150 in all")
     expect line_after("  cy ", send("cy", "look")).words().first() == "550"
+  })
+}
+
+test "gifts wait through every turn of a hunt, and those refusals don't count" with scenarios {
+  gifts_in_pricing = each(0, 3)
+  with_server(() => {
+    _ = start_at_den()
+    _ = send("ann", "{"give 1 to bo\n".repeat(gifts_in_pricing)}{prices(30, 40)}\nready")
+    board = send("bo", "{prices(30, 40)}\nready")
+    for hunter in line_after("Turns: ", board).trim_suffix(".").split_text(", ") {
+      for name in ["ann", "bo"] { _ = receive(name) }
+      for amount in [1, 501] { expect send("ann", "give {amount} to bo") == gifts_wait }
+      expect send("ann", "give 0 to bo") == "! Write it like this: give 50 to ann.\n"
+      expect send("ann", "give 5 to zed") == "! There's no zed at this table.\n"
+      expect send("ann", "give 5 to ann") == "! You can't give chips to yourself.\n"
+      expect receive("bo") == ""
+      _ = send(hunter, "pass")
+    }
+
+    seen = send("ann", "give 1 to bo\n".repeat(4))
+    expect seen.count("ann gives bo 1 chip.") == 3 - gifts_in_pricing
+    expect seen.count(out_of_gifts) == 1 + gifts_in_pricing
   })
 }

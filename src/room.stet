@@ -346,8 +346,7 @@ pub fn Room.play(edit self, client: ClientId, move: Move) fails Refused {
   claim if old @game is some(before) and before.hunter() is some(hunter) {
     @players.get(hunter)?.occupant == :person(client)
       or (@game is some(after)
-        and (after.ledger == before.ledger
-          or (move is :give(_, _) and after.ledger.bets == before.ledger.bets))
+        and after.ledger == before.ledger
         and after.stage() == before.stage())
   }
 

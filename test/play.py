@@ -92,6 +92,7 @@ class Round:
                 ask = bid + self.rng.randint(0, 10)
                 self.prices["sell", letter, name], self.prices["buy", letter, name] = bid, ask
                 client.send(f"price {letter} {bid} {ask}")
+            await self.maybe_give(name, "pricing")
             client.send("ready")
 
     def choose_bundle(self, hunter):
@@ -129,12 +130,18 @@ class Round:
         total = f"Worst case: {worst}. Best case: {best}." if shown else "You have no bets."
         assert line[0] == total, (line[0], total)
 
-    async def give(self, giver):
+    async def maybe_give(self, giver, phase):
+        for _ in range(self.rng.choice([0, 0, 1, 5])):
+            await self.give(giver, phase)
+
+    async def give(self, giver, phase):
         receiver = self.rng.choice([name for name in NAMES if name != giver])
         has, loss = self.chips[giver], max(-min(self.gains[giver]), 0)
         spare = has - loss
         amount = max(self.rng.choice([1, 20, 50, spare, spare + 1, 10**490]), 1)
-        if self.gifts[giver] == 3:
+        if phase == "hunt":
+            kind, expected = "gift in a hunt", "! Gifts have to wait until the betting is over."
+        elif self.gifts[giver] == 3:
             kind, expected = "fourth gift", "! You've made your 3 gifts for this round."
         elif amount > has:
             kind, expected = "too few chips", f"! You only have {in_chips(has)}."
@@ -158,8 +165,7 @@ class Round:
     async def take_turn(self, hunter):
         client, bundle = self.clients[hunter], self.choose_bundle(hunter)
         await client.find("Your turn")
-        for _ in range(self.rng.choice([0, 0, 1, 5])):
-            await self.give(hunter)
+        await self.maybe_give(hunter, "hunt")
         for (side, letter, maker), tickets in bundle.items():
             client.send(f"{side} {tickets} {letter} {maker}")
         if self.rng.random() < 0.5:
@@ -200,6 +206,10 @@ class Round:
         watcher = self.clients[NAMES[0]]
         for hunter in (await watcher.find(r"Turns: (.*)\."))[1].split(", "):
             await self.take_turn(hunter)
+
+        await watcher.find("No more bets")
+        for name in NAMES:
+            await self.maybe_give(name, "race")
 
         order = tuple((await watcher.find(r"They finish: (.*)\."))[1].split(", "))
         for letter, claim in self.claims.items():
@@ -252,7 +262,7 @@ async def main():
         server.terminate()
         code = await server.wait()
     assert code == 0, f"the server exited with {code}"
-    assert len(answers) == 7, f"some kind of answer was never tried: {answers}"
+    assert len(answers) == 8, f"some kind of answer was never tried: {answers}"
     print(dict(answers))
 
 
