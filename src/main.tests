@@ -1132,3 +1132,28 @@ test "gifts wait through every turn of a hunt, and those refusals don't count" w
     expect seen.count(out_of_gifts) == 1 + gifts_in_pricing
   })
 }
+
+const no_more_gifts = "! There are no more gifts in this game.\n"
+
+test "a gift in the last pricing decides the game, and no later one can" with scenarios {
+  set_time_limit(120s)
+  with_server(() => {
+    _ = start_at_den()
+    for round in [2, 3] {
+      skip_to_race()
+      _ = receive_until("ann", "Round {round} of 3: post")
+    }
+
+    expect send("ann", "{prices(40, 40)}\nready\ngive 1 to bo").ends_with("and bo has 501.\n")
+    _ = send("bo", "{prices(40, 40)}\nready")
+    in_hunt = send("bo", "give 1 to ann")
+    pass_every_turn()
+    _ = receive_until("bo", "After 2 rolls")
+    expect send("bo", "give 1 to ann") == no_more_gifts and in_hunt == no_more_gifts
+    expect send("bo", "give 1 to bo") == "! You can't give chips to yourself.\n"
+
+    seen = receive_until("ann", "play again")
+    expect not seen.contains("bo gives") and seen.contains("\nbo wins with 501 chips!\n")
+    expect send("bo", "start\ngive 1 to ann").ends_with("bo has 499, and ann has 501.\n")
+  })
+}
