@@ -45,6 +45,10 @@ pub type Game {
       every seat, chips in (old @ledger).chips { @ledger.chips[seat] >= chips }
     }
   }
+  // Once the last hunt begins, only bets and bonuses change who wins.
+  claim every method except [submit, settle] {
+    if old @round == 3 and old @phase is not :pricing(_) { @ledger == old @ledger }
+  }
   claim every method except [give, next_round] { @gifts_made == old @gifts_made }
   claim every method except [next_round] { @round == old @round and @cards == old @cards }
   // A game never skips a stage or goes back to one, so a race can't be rerun or left unsettled.

@@ -607,3 +607,34 @@ test "in a whole game, a gift is made just when the rules allow, and changes onl
     }
   }
 }
+
+test "whatever people do, the win goes by the last board and the bets and bonuses since" (
+  seed: Int,
+) {
+  set_time_limit(120s)
+  var rng = random.new(seed), room = new_game(robot_count: rng.below(2))
+  while room.running().round < 3 or room.running().hunter() is none { room.advance() }
+  _ = room.take_notices()
+  names = room.names()
+  var chips = copy room.running().ledger.chips, latest = copy room.running()
+  while room.game is not none {
+    latest = room.running()
+    client = rng.below(3)
+    if rng.chance(0.05) {
+      room.advance()
+    } else if client > 0 and (rng.chance(0.05) or not room.is_seated(client)) {
+      room.go_or_return(client, edit rng)
+    } else {
+      room.attempt(client, random_line(edit rng))
+    }
+  }
+
+  :racing(ended) = latest.phase else panic("a game ends with a race")
+  seen = room.take_notices().filter(each => each.client == 0).map(each => each.text)
+  for seat, name in names {
+    bonuses = seen.count(text => text.starts_with("{name} places") and text.contains("SURE THING"))
+    chips[seat] += 50 * bonuses + bet.gain(latest.ledger.bets, seat, ended.order)
+  }
+
+  expect seen.any(text => text.starts_with(view.winners(names, chips)))
+}
