@@ -23,6 +23,7 @@ None.
    refused one changes nothing.
 10. Only I can give away my chips. A robot never gives, even when it plays my seat.
 11. While the betting is open, nobody's chips go down.
+12. Once the last hunt begins, only bets and bonuses change who wins.
 
 ## Other rules
 The `rules` and `help` pages (src/manual.stet) give the stakes, the dice and the commands.
@@ -45,8 +46,10 @@ The `rules` and `help` pages (src/manual.stet) give the stakes, the dice and the
 - A player with no chips stays in, and can be on either side of bets that can't put them in debt.
 - A gift is 1 chip or more, to anyone else at the table, even a robot or someone who's absent.
   Everyone is told of it, with what the two then have.
-- Gifts are refused from when the board is shown until the hunt's last turn ends.
+- Gifts are refused from when the board is shown until the hunt's last turn ends. Once the third
+  round's board is shown, they're over for that game.
 - A gift made before the board is shown may leave its giver unable to pay for bets at their prices.
+  Friends may also pool their chips before the last hunt, in everyone's sight.
 - Each seat has three gifts a round, from the start of its pricing until the next one's. Refused ones
   don't count, and rejoining gives none back.
 - A gift changes no clock. It counts towards who hunts first in later hunts and who wins, but not

@@ -36,8 +36,10 @@ To help out someone else at the table, even a robot or a friend who's absent, gi
 
     give 50 to bo
 
-You can do that three times a round, but not during a hunt. The chips move at once and for good, and
-everyone is told. You have to keep enough to pay for your standing bets in their worst case.
+You can do that three times a round: in any pricing, in the first two races, and between rounds.
+Gifts have to wait while a hunt is on, and they're over once the third round's board is shown. The
+chips move at once and for good, and everyone is told. You have to keep enough to pay for your
+standing bets in their worst case.
 
 ## If you're cut off
 When you sit down, you're privately given a line with a key in it. Keep it to yourself, and type it
@@ -68,6 +70,7 @@ connection.
 - No rival's move can place your slip or end your turn, and running out of time places no bet.
 - The board has the prices that each player posted, and a slip has the tickets that were put on it.
 - While the betting is open, nobody's chips go down.
+- Once the last hunt begins, chips only move by a sure thing's bonus and by settling the bets.
 - Settling gives each player exactly what their bets won or lost. It leaves the table's total
   unchanged, and nobody below zero.
 - Everyone starts with 500 chips. In a whole game, chips only move by settling, by a gift or by the
@@ -75,9 +78,9 @@ connection.
   leaves.
 
 **Gifts**
-- In a game, a gift is made exactly when it's to someone else at the table, it isn't during a hunt,
-  its giver has made fewer than three that round, and they have the chips and could still pay in
-  every finishing order.
+- In a game, a gift is made exactly when it's to someone else at the table, it isn't during a hunt or
+  the last race, its giver has made fewer than three that round, and they have the chips and could
+  still pay in every finishing order.
 - It moves exactly its amount, from its sender's seat to the one that they named, so the table's
   total is unchanged. It changes no bet, price, slip, turn or deadline.
 - A refused gift changes nothing in the game, doesn't count, and is told to nobody else.
@@ -121,6 +124,7 @@ connection.
   and the search for sure things that were missed.
 - Reading commands, carrying out each valid move, and the wording and delivery of all that players
   are sent.
+- That whoever ends with the most chips is named as the winner.
 - Which reason a refused gift is given, and that the `bets` column of the results leaves gifts out.
 - That the other moves, the other announcements and the robots give away no sealed price or slip,
   and that a gift doesn't give away its giver's. Random games are played twice with different

@@ -103,6 +103,7 @@ pub type Refusal =
   | unavailable(Unavailable)
   | cannot_pay(Shortfall)
   | gift_to_self
+  | gifts_over
   | betting_open
   | out_of_gifts
   | cannot_give(Unaffordable)
@@ -368,7 +369,8 @@ fn Game.check_turn(self, seat: Seat) fails Refusal {
   if @hunter() != seat { fail Refusal.not_your_turn }
 }
 
-// A gift in a hunt would let a bookmaker get out of their prices.
+// A gift in a hunt would let a bookmaker get out of their prices, and one after the last board
+// could take the win when nobody can answer it.
 pub fn Game.give(edit self, giver: Seat, receiver: Seat, amount: Amount) fails Refusal {
   // There's no other reason to refuse one, so a refusal says nothing of how a race will end.
   claim succeeds == (old self).allows_gift(giver, receiver, amount)
@@ -380,6 +382,7 @@ pub fn Game.give(edit self, giver: Seat, receiver: Seat, amount: Amount) fails R
   }
 
   if giver == receiver { fail Refusal.gift_to_self }
+  if @round == round_count and @phase is not :pricing(_) { fail Refusal.gifts_over }
   if @phase is :hunting(_) { fail Refusal.betting_open }
   if @gifts_made[giver] >= gifts_per_round { fail Refusal.out_of_gifts }
   @ledger.give(giver, receiver, amount) catch reason { fail Refusal.cannot_give(reason) }
@@ -389,7 +392,7 @@ pub fn Game.give(edit self, giver: Seat, receiver: Seat, amount: Amount) fails R
 pub spec fn Game.allows_gift(self, giver: Int, receiver: Int, amount: Int) -> Bool {
   made = @gifts_made.get(giver) else return false
   giver != receiver
-    and @stage() is not :turn(_, _)
+    and @stage() is not (:turn(_, _) | :racing(3) | :settled(3))
     and made < 3
     and can_spare(@ledger, giver, amount)
 }

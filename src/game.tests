@@ -119,6 +119,23 @@ test "each seat has three gifts from one pricing to the next, and refused ones d
   expect game.give(1, 0, 10) fails :out_of_gifts
 }
 
+test "the time is the reason to refuse a gift, ahead of a fourth gift or too few chips" {
+  var rng = random.new(1), game = Game(2, edit rng)
+  for round in 1..=3 {
+    if round > 1 { game.next_round(edit rng) }
+    for _ in 0..3 { game.give(0, 1, 1) }
+    game.open_market(edit rng)
+    in_hunt = if round < 3 { Refusal.betting_open } else { :gifts_over }
+    for giver in [0, 1] { expect game.give(giver, 1 - giver, 600) fails in_hunt }
+
+    while game.hunter() is some(seat) { game.pass(seat) }
+    game.run_race(edit rng)
+    in_race = if round < 3 { Refusal.out_of_gifts } else { :gifts_over }
+    expect game.give(0, 1, 600) fails in_race
+    game.settle()
+  }
+}
+
 test "what a player can spare during a race doesn't depend on how it ends" (seed: Int) {
   var rng = random.new(seed), game = hunting_at([50, 30, 40])
   game.add_leg(0, leg(:buy, 2, 0, 2))

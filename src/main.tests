@@ -880,6 +880,7 @@ test "a gift that can't be made is refused in private, for the first reason" wit
 }
 
 expect manual.help.contains("\ngive 50 to NAME ")
+expect manual.help.contains("not during a hunt or the last race")
 
 // Has Ann and Bo pass all of their turns. A pass out of turn is refused.
 fn pass_every_turn() {
@@ -1015,17 +1016,16 @@ test "a robot or an absent player can be given chips, which count towards the tu
   })
 }
 
-test "a gift in the last race decides the game, and the next starts afresh" with scenarios {
+test "a gift counts towards who wins, and the next game starts afresh" with scenarios {
   set_time_limit(120s)
   with_server(() => {
     _ = start_at_den()
     for round in 1..=3 {
       if round > 1 { _ = receive_until("ann", "Round {round} of 3: post") }
+      if round == 3 { _ = send("ann", "give 1 to bo") }
       skip_to_race()
     }
 
-    _ = receive_until("ann", "After 2 rolls")
-    _ = send("ann", "give 1 to bo")
     seen = receive_until("ann", "play again")
     expect result_of("ann", seen) == "0 499" and result_of("bo", seen) == "0 501"
     expect seen.contains("\nbo wins with 501 chips!\n")

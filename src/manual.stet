@@ -32,7 +32,7 @@ pub const help: Text = """
   submit, pass        end your turn, with or without the bundle on your slip
   bets                list your standing bets, with your worst and best case
   give 50 to NAME     give chips to another player, up to {gifts_per_round} times a round,
-                      but not during a hunt
+                      but not during a hunt or the last race
   rules               read how to play, and see the dice
   leave, quit         leave the table, or the server
 

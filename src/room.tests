@@ -590,7 +590,12 @@ test "in a whole game, a gift is made just when the rules allow, and changes onl
       var chips = copy before.running().ledger.chips
       spare = spare_chips(before.running().ledger, giver)
       amount = [spare, spare + 1, rng.between(1, 300)][rng.below(3)]
-      is_in_time = before.running().hunter() is none
+      is_in_time = match before.running().phase {
+        :pricing(_) | :settled => true
+        :hunting(_) => false
+        :racing(_) => round < 3
+      }
+
       is_allowed = is_in_time and 1 <= amount <= spare and giver != receiver and gifts[giver] < 3
       room.attempt(giver, "give {amount} to {room.players[receiver].name}")
       expect room.take_notices().map(each => each.client)

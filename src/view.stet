@@ -218,6 +218,7 @@ pub fn refusal(names: [Text], reason: Refusal) -> Text {
         + "the runners finish {shortfall.worst.order}. Type clear to start over."
     }
     :gift_to_self => "You can't give chips to yourself."
+    :gifts_over => "There are no more gifts in this game."
     :betting_open => "Gifts have to wait until the betting is over."
     :out_of_gifts => "You've made your {gifts_per_round} gifts for this round."
     :cannot_give(:only_has(chips)) => "You only have {in_chips(chips)}."

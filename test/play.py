@@ -75,8 +75,8 @@ class Client:
 
 
 class Round:
-    def __init__(self, clients, chips, rng):
-        self.clients, self.chips, self.rng = clients, chips, rng
+    def __init__(self, number, clients, chips, rng):
+        self.number, self.clients, self.chips, self.rng = number, clients, chips, rng
         self.claims, self.prices = {}, {}
         self.bets = {name: [] for name in NAMES}
         self.left = collections.defaultdict(lambda: 3)
@@ -139,7 +139,9 @@ class Round:
         has, loss = self.chips[giver], max(-min(self.gains[giver]), 0)
         spare = has - loss
         amount = max(self.rng.choice([1, 20, 50, spare, spare + 1, 10**490]), 1)
-        if phase == "hunt":
+        if self.number == 3 and phase != "pricing":
+            kind, expected = "too late", "! There are no more gifts in this game."
+        elif phase == "hunt":
             kind, expected = "gift in a hunt", "! Gifts have to wait until the betting is over."
         elif self.gifts[giver] == 3:
             kind, expected = "fourth gift", "! You've made your 3 gifts for this round."
@@ -228,8 +230,8 @@ async def play_table(number):
     clients = {name: await Client.join(name, f"t{number}") for name in NAMES}
     clients[NAMES[0]].send("start")
     chips, rng = dict.fromkeys(NAMES, 500), random.Random(number)
-    for _ in range(ROUNDS):
-        await Round(clients, chips, rng).play()
+    for round_number in range(1, ROUNDS + 1):
+        await Round(round_number, clients, chips, rng).play()
 
 
 async def drop_solo_games():
@@ -262,7 +264,7 @@ async def main():
         server.terminate()
         code = await server.wait()
     assert code == 0, f"the server exited with {code}"
-    assert len(answers) == 8, f"some kind of answer was never tried: {answers}"
+    assert len(answers) == 8 + (ROUNDS == 3), f"some kind of answer was never tried: {answers}"
     print(dict(answers))
 
 
