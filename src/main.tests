@@ -1157,3 +1157,25 @@ test "a gift in the last pricing decides the game, and no later one can" with sc
     expect send("bo", "start\ngive 1 to ann").ends_with("bo has 499, and ann has 501.\n")
   })
 }
+
+const own_pace = "! You're changing seats too fast. Try again soon.\n"
+
+test "a stranger who keeps setting robots can't keep anyone from sitting down" with scenarios {
+  set_time_limit(120s)
+  with_server(() => {
+    _ = send("ann", "join ann lob")
+    start = checkpoint().at
+    burst = send("zed", "join zed lob\n{"robots 0\n".repeat(40)}")
+    var worked_at = List<Int>()  // in seconds
+    while checkpoint().at - start < 60_500 {
+      if write_bytes("zed", "robots 0\n", 20ms).bytes() != own_pace {
+        worked_at.push((checkpoint().at - start) / 1000)
+      }
+    }
+
+    expect send("bo", "join bo lob").contains("bo sits down. At table lob: ann, zed, bo.\n")
+    expect send("ann", "robots 2").ends_with("At table lob: ann, zed, bo, aesop, bayes.\n")
+    expect burst.ends_with("At table lob: ann, zed.\n".repeat(9) + own_pace.repeat(31))
+    expect worked_at == List.filled_by(30, i => 2 * (i + 1))
+  })
+}
