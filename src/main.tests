@@ -1179,3 +1179,37 @@ test "a stranger who keeps setting robots can't keep anyone from sitting down" w
     expect worked_at == List.filled_by(30, i => 2 * (i + 1))
   })
 }
+
+// What a pest does over and over, on one connection.
+type Antic = sit_down | sit_elsewhere | get_up | set_robots | take_seat_back
+type Antics = List<Antic> where it.size <= 6
+
+test "whatever one connection keeps doing, others can change a table's seats 20 times at once" (
+  antics: Antics,
+  pauses: [u8; 3],
+) with scenarios {
+  set_time_limit(120s)
+  with_server(() => {
+    _ = send("ann", "join ann lob")
+    var zeds_line = way_back(send("zed", "join zed lob"))
+    wait(2s)
+    for pause in pauses {
+      wait(50ms * Int(pause))
+      lines = antics.map(antic => match antic {
+        :sit_down => Text("join zed lob")
+        :sit_elsewhere => "join zed den"
+        :get_up => "leave"
+        :set_robots => "robots 1"
+        :take_seat_back => zeds_line
+      })
+
+      seen = send("zed", "{lines.join("\n")}\n".repeat(30))
+      if seen.lines().last_where(line => line.contains("type: rejoin")) is some(line) {
+        zeds_line = way_back(line)
+      }
+    }
+
+    expect not send("ann", "robots 2\n".repeat(10)).contains("too fast")
+    expect not send("bo", "join bo lob\nleave\n".repeat(10)).contains("too fast")
+  })
+}
