@@ -24,6 +24,8 @@ None.
 10. Only I can give away my chips. A robot never gives, even when it plays my seat.
 11. While the betting is open, nobody's chips go down.
 12. Once the last hunt begins, only bets and bonuses change who wins.
+13. No one connection can use up a table's limit on seat changes, and nobody can flood the others at
+    a table.
 
 ## Other rules
 The `rules` and `help` pages (src/manual.stet) give the stakes, the dice and the commands.
@@ -64,8 +66,10 @@ The `rules` and `help` pages (src/manual.stet) give the stakes, the dice and the
 - Players who end with the same chips share the win. The next game starts everyone afresh.
 - Tables have no host or password. Anyone at one may set its robots or start its game. Nobody can
   join during a game.
-- A table takes 30 `join` and `robots` lines at once, and then one a second, and refuses the rest.
-  So nobody can flood the others at it until they're dropped for falling behind.
+- A connection may make 10 `join` and `robots` lines at once, and then one every 2 seconds, at all
+  tables together. A table takes 30 at once, and then one a second. The rest are refused, and a line
+  that's refused for any reason counts against neither.
+- A stranger with many connections can still fill a table, or use up its limit.
 - Each `join` gets a new key of 12 random letters or digits. It lasts, across games, until the seat
   is freed.
 - A connection that ends during a game, other than by `quit`, has its seat held for 90 seconds, even
@@ -84,7 +88,7 @@ The `rules` and `help` pages (src/manual.stet) give the stakes, the dice and the
 - `rejoin` and any three words that match no seat get the same refusal, even from someone who's at a
   table, and nobody else is told.
 - A seat takes 5 successful rejoins at once, and then one a second, and refuses the rest. Wrong keys
-  and the table's limit on `join` don't count against that.
+  and the limits on `join` don't count against that.
 - `bets` lists a player's standing bets, oldest first, with their worst and best case together,
   without bonuses.
 - A robot moves 2 seconds into its turn. If it takes over a turn, it moves 2 seconds later or at that

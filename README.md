@@ -28,7 +28,8 @@ for more than one that it implies. Put the bets on your slip, and place them tog
 
 The server answers with the bundle's least gain and a bonus, or with a finishing order that spoils
 it. Friends join the same table by name, as in `join bo den`. There are no accounts, and games are
-only kept in memory.
+only kept in memory. Each connection may send 10 `join` and `robots` lines at once, and then one
+every 2 seconds.
 
 At any time in a game, `bets` lists your standing bets, with your worst and best case for them all.
 
@@ -135,6 +136,7 @@ connection.
 - What `bets` lists, the limit on rejoins, freeing seats at a game's end, and when tables close.
 - How long each time limit is, that no move cuts one short, that the server acts on it, and that a
   race comes to an end.
+- The limits on seat changes, and that no one connection can use up a table's.
 - Players who stop reading, go silent, flood a table or act at the same moment, and what follows a
   panic.
 

@@ -1,5 +1,6 @@
 // The state that all connections share: every table, and what each client has yet to be sent.
 // A change runs on a draft, so one that's refused or panics leaves everything as it was.
+import rate_limit { Bucket, BucketLimit }
 import shared_state { SharedState, Table, Tx, Visitor }
 import tasks
 import ./command { Move, Name, Refused, no_such_seat }
@@ -9,12 +10,16 @@ const max_outbox_size = 64 << 10  // A client that falls further behind than thi
 const max_unattended = 1000
 const output_added = tasks.Notify.new()
 
+// A client's limit on `join` and `robots`, at all tables together. It's well under a table's own,
+// so that one client can't use that up and keep the others from sitting down.
+const seating_pace = BucketLimit { n: 1, per: 2s, burst: 10 }
+
 pub shared port Shared = SharedState<Hall>
 
 // If `is_last` is set, the connection ends once the text is sent.
 pub data Outbox { text: Text = "", is_last: Bool = false }
 
-data Client { outbox: Outbox = Outbox {}, table_name: Name? = none }
+data Client { seating_changes: Bucket, outbox: Outbox = Outbox {}, table_name: Name? = none }
 
 // Whether a client asked to go, by `leave` or `quit`.
 pub type Parting = chosen | cut_off
@@ -41,7 +46,7 @@ pub fn output_for(client: ClientId) -> tasks.Notify { output_added.derive(client
 pub fn Hall.connect(edit self) -> ClientId {
   client = @next_client
   @next_client += 1
-  @clients.put(client, Client {})
+  @clients.put(client, Client { seating_changes: Bucket.full(seating_pace, Clock.monotonic()) })
   client
 }
 
@@ -71,6 +76,7 @@ pub fn Hall.take_outbox(edit self, client: ClientId) -> Outbox {
 
 pub fn Hall.join(edit self, edit tx: Tx, client: ClientId, name: Name, table_name: Name) {
   @assign_table(client, table_name)
+  @count_seating_change(client)
   @rooms.get_or_insert(table_name, Room(table_name)).join(client, name)
   @deliver(edit tx, table_name)
 }
@@ -99,6 +105,7 @@ pub fn Hall.leave(edit self, edit tx: Tx, client: ClientId) {
 
 pub fn Hall.play(edit self, edit tx: Tx, client: ClientId, move: Move) {
   table_name = @table_of(client)
+  if move is :robots(_) { @count_seating_change(client) }
   @rooms.at_to_edit(table_name).play(client, move)
   @deliver(edit tx, table_name)
 }
@@ -138,6 +145,14 @@ fn Hall.assign_table(edit self, client: ClientId, table_name: Name) fails Refuse
   }
 
   @clients.at_to_edit(client).table_name = table_name
+}
+
+// If the table then refuses the line, this is dropped with the rest of the draft.
+fn Hall.count_seating_change(edit self, client: ClientId) fails Refused {
+  edit changes = @clients.at_to_edit(client).seating_changes
+  if changes.try_take(seating_pace, Clock.monotonic()) is :wait(_) {
+    fail Refused { reason: "You're changing seats too fast. Try again soon." }
+  }
 }
 
 fn Hall.unseat(edit self, edit tx: Tx, client: ClientId, table_name: Name, parting: Parting) {

@@ -363,7 +363,10 @@ test "a client that stops reading is dropped, and the table carries on" with sce
     for name in ["ann", "deaf"] { _ = send(name, "join {name}") }
     _ = receive("ann")
     wait(2s)
-    expect send("ann", "robots 4\n".repeat(20)).count("At table main: ") == 20
+    for _ in 0..2 {
+      expect send("ann", "robots 4\n".repeat(10)).count("At table main: ") == 10
+      wait(20s)
+    }
 
     wait(3m)
     expect receive("ann") == "deaf leaves the table.\n"
@@ -1159,6 +1162,7 @@ test "a gift in the last pricing decides the game, and no later one can" with sc
 }
 
 const own_pace = "! You're changing seats too fast. Try again soon.\n"
+const table_pace = "! The seats at table lob are changing too fast. Try again soon.\n"
 
 test "a stranger who keeps setting robots can't keep anyone from sitting down" with scenarios {
   set_time_limit(120s)
@@ -1211,5 +1215,54 @@ test "whatever one connection keeps doing, others can change a table's seats 20 
 
     expect not send("ann", "robots 2\n".repeat(10)).contains("too fast")
     expect not send("bo", "join bo lob\nleave\n".repeat(10)).contains("too fast")
+  })
+}
+
+test "a connection has 10 seat changes at all tables together, and refused ones are free"
+    with scenarios {
+  with_server(() => {
+    _ = send("ann", "join ann lob")
+    seen = send(
+      "zed",
+      "join ann lob\n".repeat(20)
+        + "robots 1\n"
+        + "join zed lob\nrobots 9\nleave\n".repeat(10)
+        + "join zed lob\njoin zed den",
+    )
+    expect seen.count("! That name is taken at this table.\n") == 20
+    expect seen.count("zed sits down.") == 10
+    expect seen.ends_with("zed leaves the table.\n{own_pace}{own_pace}")
+    expect send("bo", "join bo lob").contains("bo sits down. At table lob: ann, bo.\n")
+
+    wait(2s)
+    expect send("zed", "join zed lob").starts_with("zed sits down. At table lob: ann, bo, zed.\n")
+  })
+}
+
+test "start, leave and rejoin need no seat change, and give none back" with scenarios {
+  with_server(() => {
+    anns_line = way_back(send("ann", "join ann lob"))
+    _ = send("bo", "join bo lob")
+    expect send("ann", "robots 1\n".repeat(10)).ends_with("ann, bo, aesop.\n{own_pace}")
+    expect send("ann", "start\nleave\n{anns_line}").contains("{ann_leaves}ann is back.\n")
+    expect send("ann", "leave\njoin ann den").ends_with("{ann_leaves}{own_pace}")
+  })
+}
+
+test "three connections at once can use up a table's limit, which costs a fourth nothing"
+    with scenarios {
+  with_server(() => {
+    names = ["ann", "bo", "cy"]
+    replies = simulate(only: [], () => {
+      tasks.map(names, name => send(name, "join {name} lob\n{"robots 0\n".repeat(9)}"))
+    })
+
+    for reply in replies {
+      expect reply.contains("sits down.") and not reply.contains("!")
+    }
+
+    expect send("di", "join di lob\n".repeat(20)) == manual.welcome + table_pace.repeat(20)
+    wait(1s)
+    expect send("di", "join di lob").starts_with("di sits down.")
   })
 }

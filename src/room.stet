@@ -23,8 +23,9 @@ const robot_time = 2s
 const picture_time = 2s
 const results_time = 8s
 
-// Everyone at a table is told when its seating changes, so without a limit one person could send
-// the others more than they can read. Leaving needs none, since it takes a join to leave again.
+// Everyone at a table is told when its seating changes, so without a limit someone with many
+// connections could send the others more than they can read. Leaving needs none, since it takes a
+// join to leave again.
 const seating_pace = BucketLimit { n: 1, per: 1s, burst: 30 }
 
 // A return is announced too. Each seat has its own limit, so that nobody else can use it up.
