@@ -1266,3 +1266,13 @@ test "three connections at once can use up a table's limit, which costs a fourth
     expect send("di", "join di lob").starts_with("di sits down.")
   })
 }
+
+test "look counts one chip, and so does what a returning player is shown" with scenarios {
+  with_server(() => {
+    (anns_line, _) = start_at_den()
+    expect send("ann", "give 499 to bo\nlook").contains("\nYou have 1 chip. ")
+    close("ann")
+    expect send("ann", anns_line).contains("\nYou have 1 chip. ")
+    expect send("ann", "give 1 to bo\nlook").contains("\nYou have 0 chips. ")
+  })
+}
