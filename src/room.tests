@@ -643,3 +643,31 @@ test "whatever people do, the win goes by the last board and the bets and bonuse
 
   expect seen.any(text => text.starts_with(view.winners(names, chips)))
 }
+
+// Gifts often leave a player with next to nothing, and time often stops just short of a deadline.
+test "in all that a game says, a noun is singular just when it follows a 1" (seed: Int) {
+  set_time_limit(120s)
+  var rng = random.new(seed), room = new_game()
+  while room.game is not none {
+    client = rng.below(3)
+    if rng.chance(0.3) {
+      room.advance()
+    } else if rng.chance(0.3) {
+      _ = tasks.sleep(room.due_at() - Clock.monotonic() - 1s * rng.below(3))
+    } else {
+      amount = spare_chips(room.running().ledger, client) - rng.between(-1, 2)
+      gift = "give {amount} to {people[rng.below(3)]}"
+      for line in [gift, "look", random_line(edit rng)] { room.attempt(client, line) }
+    }
+  }
+
+  nouns = ["chip", "ticket", "second", "gift", "roll", "robot"]
+  for line in text_for(0, room.take_notices()).lines() {
+    words = line.words().map(word => word.trim_chars(ascii_set(".,!")))
+    for at in 1..words.size {
+      if words[at - 1].to_int() is some(count) and nouns.has(words[at].trim_suffix("s")) {
+        expect words[at].ends_with("s") == (count != 1)
+      }
+    }
+  }
+}
