@@ -422,7 +422,7 @@ fn Room.scene(self, seat: Seat) -> Text {
       view.round_heading(current, "post your prices")
         + view.sheet(current.cards, sheets[seat])
         + view.pricing_hint
-        + "You have {current.ledger.chips[seat]} chips. {@time_left()}"
+        + "You have {view.in_chips(current.ledger.chips[seat])}. {@time_left()}"
     }
     :hunting(_) => @board() + @slip(seat) + @turn_prompt(seat)
     :racing(_) => "The race is on.\n"

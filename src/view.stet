@@ -136,7 +136,7 @@ pub fn gift(names: [Text], chips: [Int], giver: Seat, receiver: Seat, amount: In
 }
 
 // Like every other count of chips, this has no commas.
-fn in_chips(count: Int) -> Text {
+pub fn in_chips(count: Int) -> Text {
   if count == 1 { "1 chip" } else { "{count} chips" }
 }
 
@@ -192,7 +192,7 @@ pub fn winners(names: [Text], chips: [Int]) -> Text {
     if chips[seat] == most { best.push(name) }
   }
 
-  "\n{best.join(" and ")} {if best.size == 1 { "wins" } else { "tie" }} with {most} chips!\n"
+  "\n{best.join(" and ")} {if best.size == 1 { "wins" } else { "tie" }} with {in_chips(most)}!\n"
 }
 
 pub fn time_left(left: Duration) -> Text {
