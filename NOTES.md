@@ -82,6 +82,7 @@ The `rules` and `help` pages (src/manual.stet) give the stakes, the dice and the
 - A table closes once nobody at it is connected or held. At most 1,000 are kept with nobody
   connected, and a further one closes at once. That limit wins even over a player who could
   otherwise have returned, and there's no share of it for each address.
+- A full server keeps no room for someone whose seat is held.
 - `rejoin` takes back a seat that's held, played by a robot or on another connection, which stays
   open at no table. All that a robot did stands. Someone who returns in their own turn has until 2
   minutes after it began.

@@ -55,6 +55,13 @@ the robot did stands. The key also works while your old connection still looks o
 A table closes once nobody at it is connected or held, so a game against robots waits just those 90
 seconds. The server keeps at most 1,000 tables with nobody connected.
 
+## Limits
+- A gift made before the board is shown may leave its giver unable to pay for bets at their prices.
+  Friends may also pool their chips before the last hunt, in everyone's sight.
+- A stranger with many connections can still fill a table, or use up its limit of 30 `join` and
+  `robots` lines at once and then one a second.
+- A full server keeps no room for someone whose seat is held.
+
 ## What's proved
 The proofs are about one table, once a line has been read and before any text is sent. They don't
 cover how connections reach a table, or when it closes. Nor do they rule out a panic (a bug that
