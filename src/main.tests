@@ -1276,3 +1276,95 @@ test "look counts one chip, and so does what a returning player is shown" with s
     expect send("ann", "give 1 to bo\nlook").contains("\nYou have 0 chips. ")
   })
 }
+
+// Prices claim A, and the others at 45 and 55.
+fn prices_with_a(bid: Int, ask: Int) -> Text { "{prices(45, 55)} a {bid} {ask}" }
+
+test "a line's later price for a claim stands, and one bad price refuses the line" with scenarios {
+  with_server(() => {
+    start_game(["ann", "bo"])
+    sheet = send("ann", "price A 10 20 A 70 80")
+    expect line_after("  A  ", sheet).words().list().last_items(2) == ["70", "80"]
+    expect send("ann", "price A 1 2 B 30 41")
+      == "! Your selling price has to be 0 to 10 above your buying price.\n"
+    expect send("ann", "look").contains(sheet) and line_after("  B  ", sheet).ends_with("?")
+  })
+}
+
+test "a bundle that only breaks even is a gamble, and earns no bonus" with scenarios {
+  with_server(() => {
+    start_game(["ann", "bo", "cy"])
+    _ = send("bo", "{prices_with_a(30, 40)}\nready")
+    _ = send("cy", "{prices_with_a(40, 50)}\nready")
+    turns = line_after("Turns: ", send("ann", "{prices(45, 55)}\nready"))
+    pass_until_turn_of("ann", turns.split_text(", ").list()[..3].map(name => Text(name)))
+    expect send("ann", "buy A from bo\nsell A to cy\nsubmit")
+      .contains("\nA gamble. It only breaks even if they finish ")
+    expect line_after("  ann ", send("ann", "look")).words().first() == "500"
+    expect send("ann", "bets").ends_with("Worst case: 0. Best case: 0.\n")
+  })
+}
+
+test "a player with no chips can't gamble, but can place a sure thing" with scenarios {
+  with_server(() => {
+    start_game(["ann", "bo", "cy"])
+    _ = send("ann", "give 500 to bo")
+    expect send("bo", "look").contains("You have 1000 chips.")
+    _ = send("bo", "{prices_with_a(10, 20)}\nready")
+    _ = send("cy", "{prices_with_a(70, 80)}\nready")
+    expect send("ann", "{prices(45, 55)}\nready").contains("Turns: ann, ")
+
+    _ = send("ann", "buy A from bo")
+    expect send("ann", "submit").starts_with("! ann couldn't pay: they'd be down 20 in all")
+    expect send("ann", "sell A to cy\nsubmit").contains("A SURE THING! It gains at least 50 in all")
+    expect line_after("  ann ", send("ann", "look")).words().first() == "50"
+  })
+}
+
+test "a slip is kept after a pass, but not into the next round" with scenarios {
+  with_server(() => {
+    start_game(["ann", "bo"])
+    _ = send("ann", "give 1 to bo")
+    for name in ["ann", "bo"] { _ = send(name, "{prices(45, 55)}\nready") }
+    _ = send("ann", "buy 2 A from bo\npass")
+    _ = send("bo", "sell B to ann\npass\npass")
+    expect send("ann", "submit").contains("ann places a bundle:\n  buy 2 A from bo at 55  (")
+    _ = receive("bo")
+    listed = send("bo", "bets")
+    expect listed.starts_with("  sold 2 A to ann at 55  (") and listed.lines().size == 2
+
+    _ = receive_until("bo", "Round 2 of 3: the hunt")
+    expect send("bo", "look").contains("\nYour slip is empty.\n")
+  })
+}
+
+test "a bookmaker's earlier bets can use up the cover for their prices" with scenarios {
+  with_server(() => {
+    start_game(["ann", "bo", "cy", "di"])
+    _ = send("ann", "give 1 to cy")
+    for (name, bid, ask) in [("ann", 10, 20), ("bo", 70, 80), ("cy", 45, 55), ("di", 0, 0)] {
+      _ = send(name, "{prices_with_a(bid, ask)}\nready")
+    }
+
+    expect send("ann", "sell 3 A to di\nsubmit").contains("ann places a bundle")
+    for name in ["bo", "di", "bo"] { _ = send(name, "pass") }  // They hunt in either order.
+    _ = send("cy", "buy 3 A from ann\nsell 3 A to bo")
+    expect send("cy", "submit").starts_with("! ann couldn't pay: they'd be down 540 in all")
+    expect send("cy", "clear\nbuy 2 A from ann\nsell 2 A to bo\nsubmit")
+      .contains("A SURE THING! It gains at least 100 in all")
+    expect line_after("  cy ", send("cy", "look")).words().first() == "551"
+  })
+}
+
+test "robots take up seats, and give way to a smaller count" with scenarios {
+  with_server(() => {
+    _ = send("ann", "join ann lob\nrobots 5")
+    expect send("bo", "join bo lob")
+      .ends_with("! That table is full. Try another: join bo TABLE.\n")
+    _ = send("ann", "robots 4")
+    expect send("bo", "join bo lob")
+      .starts_with("bo sits down. At table lob: ann, aesop, bayes, pascal, ramsey, bo.\n")
+    expect send("bo", "robots 5") == "! There's only room for 4 robots.\n"
+    expect send("bo", "robots 1") == "At table lob: ann, bo, aesop.\n"
+  })
+}
