@@ -1,5 +1,5 @@
 // One table: who sits at it, the pace of its game, and what each player is told.
-part secrecy
+part room/seating, room/secrecy
 
 import random { Rng }
 import rate_limit { Bucket, BucketLimit }
@@ -15,18 +15,12 @@ import ./robot
 import ./seat_key { SeatKey }
 import ./view
 
-const max_seats = 6
 const pricing_time = 4m
 const turn_time = 2m
 const hold_time = 90s
 const robot_time = 2s
 const picture_time = 2s
 const results_time = 8s
-
-// Everyone at a table is told when its seating changes, so without a limit someone with many
-// connections could send the others more than they can read. Leaving needs none, since it takes a
-// join to leave again.
-const seating_pace = BucketLimit { n: 1, per: 1s, burst: 30 }
 
 // A return is announced too. Each seat has its own limit, so that nobody else can use it up.
 const rejoining_pace = BucketLimit { n: 1, per: 1s, burst: 5 }
@@ -115,69 +109,10 @@ pub fn Room.new(name: Name) -> Room {
   Room { name, seating_changes: Bucket.full(seating_pace, Clock.monotonic()) }
 }
 
-pub fn Room.is_anyone_connected(self) -> Bool {
-  @players.any(player => player.occupant is :person(_))
-}
-
 pub fn Room.is_anyone_held(self) -> Bool { @players.any(player => player.occupant is :held(_)) }
 
 // Returns what the changes since the last call have to tell the players, in order.
 pub fn Room.take_notices(edit self) -> List<Notice> { replace(edit @notices, []) }
-
-pub fn Room.join(edit self, client: ClientId, name: Name) fails Refused {
-  // A newcomer gets a new seat, and nobody else's.
-  claim if succeeds {
-    @players.last() is some(newcomer) and @players == old @players + [newcomer]
-  } else {
-    @players == old @players
-  }
-
-  if @game is not none {
-    fail Refused { reason: "That table is in a game. Wait, or try another: join {name} TABLE." }
-  }
-
-  if @players.size >= max_seats {
-    fail Refused { reason: "That table is full. Try another: join {name} TABLE." }
-  }
-
-  if @names().has(name) { fail Refused { reason: "That name is taken at this table." } }
-  @count_seating_change()
-  key = SeatKey()
-  @players.push(Player(name, :person(client), key))
-  @announce("{name} sits down. {@seating()}")
-  @tell(@players.size - 1, "If you're cut off, type: rejoin {name} {@name} {key.text}\n")
-  @tell(@players.size - 1, manual.lobby_hint)
-}
-
-pub fn Room.leave(edit self, client: ClientId) {
-  // Nobody gets out of a bet by leaving, and no other player moves into their seat.
-  claim if old @game is some(before) { @game is some(after) and after.ledger == before.ledger }
-
-  claim if old @game is not none {
-    @players.size == (old @players).size
-      and every seat, player in @players { player.name == (old @players)[seat].name }
-  }
-
-  claim waits_for_people(old self, self)
-
-  seat = @seat_of(client)
-  if @game is none {
-    @announce("{@players[seat].name} leaves the table.\n")
-    @players.remove(seat)
-    return
-  }
-
-  @hand_to_robot(seat)
-}
-
-// The prices stay sealed if anyone who's still connected or held isn't ready.
-spec fn waits_for_people(was: Room, now: Room) -> Bool {
-  before = was.game else return true
-  :pricing(sheets) = before.phase else return true
-  now.game?.phase is some(:pricing(_)) or every seat, sheet in sheets {
-    sheet.is_ready or now.players.get(seat)?.occupant is not some(:person(_) | :held(_))
-  }
-}
 
 // The client's connection has ended, and they didn't ask to go.
 pub fn Room.cut_off(edit self, client: ClientId) {
@@ -434,26 +369,6 @@ fn Room.check_not_started(self) fails Refused {
   if @game is not none { fail Refused { reason: "The game has already started." } }
 }
 
-fn Room.count_seating_change(edit self) fails Refused {
-  if @seating_changes.try_take(seating_pace, Clock.monotonic()) is :wait(_) {
-    fail Refused { reason: "The seats at table {@name} are changing too fast. Try again soon." }
-  }
-}
-
-fn Room.seat_robots(edit self, count: Int) fails Refused {
-  @check_not_started()
-  free_seats = max_seats - @players.count(player => player.is_person())
-  if count > free_seats {
-    fail Refused { reason: "There's only room for {free_seats.with_noun("robot", "robots")}." }
-  }
-
-  @count_seating_change()
-  @players.retain(player => player.is_person())
-  free_names = robot.names.filter(name => not @players.any(player => player.name == name))
-  for name in free_names[..count] { @players.push(Player(name, :robot, key: none)) }
-  @announce(@seating())
-}
-
 fn Room.start(edit self) fails Refused {
   @check_not_started()
   if @players.size < 2 {
@@ -707,18 +622,7 @@ fn Room.due_at(self) -> MonotonicTime { @deadline else panic("a game always has 
 
 fn Room.time_left(self) -> Text { view.time_left(@due_at() - Clock.monotonic()) }
 
-fn Room.names(self) -> List<Text> { @players.map(player => player.name) }
-
 fn Room.seating(self) -> Text { "At table {@name}: {@names().join(", ")}.\n" }
-
-fn Room.seat_of(self, client: ClientId) -> Seat {
-  @players.find_where(player => player.occupant == :person(client))
-    else panic("the hall only sends a table its own clients")
-}
-
-fn Room.seat_named(self, name: Name) -> Seat fails Refused {
-  @names().find(name) else fail Refused { reason: "There's no {name} at this table." }
-}
 
 fn Room.tell(edit self, seat: Seat, text: Str) {
   if @players[seat].occupant is :person(client) { @notices.push(Notice { client, text }) }
