@@ -1,5 +1,5 @@
 // One table: who sits at it, the pace of its game, and what each player is told.
-part room/seating, room/secrecy
+part room/seating, room/holds, room/secrecy
 
 import random { Rng }
 import rate_limit { Bucket, BucketLimit }
@@ -17,13 +17,9 @@ import ./view
 
 const pricing_time = 4m
 const turn_time = 2m
-const hold_time = 90s
 const robot_time = 2s
 const picture_time = 2s
 const results_time = 8s
-
-// A return is announced too. Each seat has its own limit, so that nobody else can use it up.
-const rejoining_pace = BucketLimit { n: 1, per: 1s, burst: 5 }
 
 pub type ClientId = Int
 
@@ -43,10 +39,6 @@ data Player {
 
 fn Player.new(name: Name, occupant: Occupant, take key: SeatKey?) -> Player {
   Player { name, occupant, key, rejoins: Bucket.full(rejoining_pace, Clock.monotonic()) }
-}
-
-fn Player.answers_to(self, name: Name, guess: Str) -> Bool {
-  @name == name and @key is some(key) and key.matches(guess)
 }
 
 // The game treats a held seat as a silent person.
@@ -109,136 +101,8 @@ pub fn Room.new(name: Name) -> Room {
   Room { name, seating_changes: Bucket.full(seating_pace, Clock.monotonic()) }
 }
 
-pub fn Room.is_anyone_held(self) -> Bool { @players.any(player => player.occupant is :held(_)) }
-
 // Returns what the changes since the last call have to tell the players, in order.
 pub fn Room.take_notices(edit self) -> List<Notice> { replace(edit @notices, []) }
-
-// The client's connection has ended, and they didn't ask to go.
-pub fn Room.cut_off(edit self, client: ClientId) {
-  // The game and its clock go on as they were, with just this client's seat held.
-  claim @game == old @game and @deadline == old @deadline
-  claim if @game is not none {
-    (old @players).find_where(player => player.occupant == :person(client)) is some(seat)
-      and is_same_apart_from(seat, old @players, @players)
-      and last Clock.monotonic returned now
-      and @players[seat] == Player { ..(old @players)[seat], occupant: :held(now + 90s) }
-  }
-
-  if @game is none { return @leave(client) }
-  seat = @seat_of(client)
-  @players[seat].occupant = :held(Clock.monotonic() + hold_time)
-  name = @players[seat].name
-  @announce("{name} is cut off. Their seat is held for {hold_time.seconds()} seconds.\n")
-}
-
-pub fn Room.has_lapsed_hold(self, now: MonotonicTime) -> Bool { @lapsed_hold(now) is not none }
-
-// A deadline that came first has to be acted on first, however late the server gets to it.
-// Otherwise a robot would move in a stage that ended while the seat was still held.
-fn Room.lapsed_hold(self, now: MonotonicTime) -> Seat? {
-  @players.find_where(player => {
-    player.occupant is :held(until) and until <= now and not @is_due(until)
-  })
-}
-
-// Ends one hold that has run out, if there is one.
-pub fn Room.end_hold(edit self, now: MonotonicTime) {
-  claim if old @game is some(before) { @game is some(after) and after.ledger == before.ledger }
-  claim waits_for_people(old self, self)
-
-  // A robot only gets a seat whose hold has run out, and did so before the deadline.
-  claim @players.size == (old @players).size and every seat, was in old @players {
-    @players[seat] == was
-      or (was.occupant is :held(until)
-        and until <= now
-        and not (old @deadline is some(deadline) and deadline <= until)
-        and @players[seat] == Player { ..was, occupant: :departed })
-  }
-
-  if @lapsed_hold(now) is some(seat) { @hand_to_robot(seat) }
-}
-
-fn Room.hand_to_robot(edit self, seat: Seat) {
-  claim old @game is some(before) and @game is some(after) and after.ledger == before.ledger
-  claim if is_within_turn_limit(old self) { is_within_turn_limit(self) }
-
-  @announce("{@players[seat].name} leaves the table. A robot plays on for them.\n")
-  @players[seat].occupant = :departed
-  if @running().hunter() == seat { @allow_at_most(robot_time) }
-  if @running().phase is :pricing(_) {
-    @price_for_robots()
-    @begin_hunt_if_ready()
-  }
-}
-
-const taken_back = "Your seat was taken back from another connection.\n"
-
-// Gives a person their seat back. Returns the client who had it, if one still did.
-pub fn Room.rejoin(edit self, client: ClientId, name: Name, key: Str) -> ClientId? fails Refused {
-  // No chip, bet, price or slip is touched.
-  claim @game == old @game
-
-  // A seat is only affected by its own name and key, and a refusal is told to nobody.
-  claim @players.size == (old @players).size and every seat, was in old @players {
-    @players[seat] == was or (was.name == name and was.key?.text == key)
-  }
-
-  claim if fails { @notices == old @notices }
-  claim if (old @players).find_where(each => each.name == name and each.key?.text == key)
-      is some(seat) {
-    was = (old @players)[seat]
-    is_same_apart_from(seat, old @players, @players)
-      and @players[seat].name == name
-      and @players[seat].key == was.key
-      and if succeeds {
-        @players[seat].occupant == :person(client)
-          and result == if was.occupant is :person(other) { some(other) } else { none }
-      } else {
-        @players[seat].occupant == was.occupant
-          and last Clock.monotonic returned now
-          and was.rejoins.remaining(rejoining_pace, now) == 0
-      }
-  } else {
-    fails
-  }
-
-  // Nobody else is shown what the seat sees, not even the client who had it.
-  claim if succeeds {
-    every at, notice in @notices {
-      (old @notices).get(at) == notice
-        or notice.client == client
-        or notice.text == "{name} is back.\n"
-        or (result == notice.client and notice.text == taken_back)
-    }
-  }
-
-  // Only the returning player's own turn is changed, and it ends 2 minutes after it began.
-  claim if succeeds
-      and @game is some(current)
-      and current.hunter() is some(hunter)
-      and (old @players).find_where(each => each.name == name and each.key?.text == key) == hunter {
-    old @turn_began is some(began) and @deadline == began + 120s
-  } else {
-    @deadline == old @deadline
-  }
-
-  seat = @players.find_where(player => player.answers_to(name, key)) else fail no_such_seat
-  if @players[seat].rejoins.try_take(rejoining_pace, Clock.monotonic()) is :wait(_) {
-    fail Refused { reason: "That seat is being taken back too often. Try again soon." }
-  }
-
-  @tell(seat, taken_back)
-  previous = replace(edit @players[seat].occupant, :person(client))
-
-  // A robot that had their turn would have moved sooner.
-  if @game is some(current) and current.hunter() == seat { @deadline = @turn_limit() }
-
-  @announce("{name} is back.\n")
-  @tell(seat, @scene(seat))
-  if @game is not none { @tell(seat, @bets(seat)) }
-  if previous is :person(displaced) { displaced } else { none }
-}
 
 // If this fails, the caller has to discard the room's changes.
 pub fn Room.play(edit self, client: ClientId, move: Move) fails Refused {
