@@ -1,5 +1,5 @@
 // One table: who sits at it, the pace of its game, and what each player is told.
-part room/seating, room/holds, room/secrecy
+part room/seating, room/holds, room/deadline, room/notices, room/secrecy
 
 import random { Rng }
 import rate_limit { Bucket, BucketLimit }
@@ -15,16 +15,7 @@ import ./robot
 import ./seat_key { SeatKey }
 import ./view
 
-const pricing_time = 4m
-const turn_time = 2m
-const robot_time = 2s
-const picture_time = 2s
-const results_time = 8s
-
 pub type ClientId = Int
-
-// Text to send to a client, in whole lines.
-pub data Notice { client: ClientId, text: Text }
 
 // Someone who leaves during a game keeps their seat until it ends, since their bets stand. A
 // robot plays it for them. If they were cut off, it's first held for a while.
@@ -81,14 +72,6 @@ pub type Room {
     }
   }
 
-spec fn is_within_turn_limit(room: Room) -> Bool {
-  if room.game is some(current) and current.hunter() is not none {
-    room.turn_began is some(began) and room.deadline is some(deadline) and deadline <= began + 120s
-  } else {
-    true
-  }
-}
-
 spec fn has_moved_on(was: Room, now: Room) -> Bool {
   was.game is some(before)
     and now.game is some(after)
@@ -100,9 +83,6 @@ spec fn has_moved_on(was: Room, now: Room) -> Bool {
 pub fn Room.new(name: Name) -> Room {
   Room { name, seating_changes: Bucket.full(seating_pace, Clock.monotonic()) }
 }
-
-// Returns what the changes since the last call have to tell the players, in order.
-pub fn Room.take_notices(edit self) -> List<Notice> { replace(edit @notices, []) }
 
 // If this fails, the caller has to discard the room's changes.
 pub fn Room.play(edit self, client: ClientId, move: Move) fails Refused {
@@ -174,8 +154,6 @@ pub fn Room.play(edit self, client: ClientId, move: Move) fails Refused {
   }
 }
 
-pub fn Room.is_due(self, now: MonotonicTime) -> Bool { @deadline is some(time) and time <= now }
-
 // Moves the game on, once its deadline has passed.
 pub fn Room.advance(edit self) {
   // Only a race stays in its stage, to show its next picture, and only the third ends the game.
@@ -211,22 +189,6 @@ pub fn Room.end_game(edit self, last_words: Str) {
   @deadline = none
   @players.retain(player => player.occupant is :person(_) | :robot)
   @announce("{last_words}{@seating()}Type start to play again.\n")
-}
-
-// What a player sees when they look.
-fn Room.scene(self, seat: Seat) -> Text {
-  current = @game else return @seating()
-  match current.phase {
-    :pricing(sheets) => {
-      view.round_heading(current, "post your prices")
-        + view.sheet(current.cards, sheets[seat])
-        + view.pricing_hint
-        + "You have {view.in_chips(current.ledger.chips[seat])}. {@time_left()}"
-    }
-    :hunting(_) => @board() + @slip(seat) + @turn_prompt(seat)
-    :racing(_) => "The race is on.\n"
-    :settled => "The next round is about to start.\n"
-  }
 }
 
 fn Room.check_not_started(self) fails Refused {
@@ -333,13 +295,6 @@ fn Room.begin_turn(edit self) {
   }
 }
 
-fn Room.turn_prompt(self, seat: Seat) -> Text {
-  hunter = @hunt().turns[0]
-  if not @players[hunter].is_person() { return "{@players[hunter].name} is hunting.\n" }
-  if seat != hunter { return "{@players[hunter].name} is hunting. {@time_left()}" }
-  view.hunting_hint(@players[(seat + 1) % @players.size].name) + @time_left()
-}
-
 // Ends a turn whose time is up, which is when a robot moves.
 fn Room.finish_turn(edit self, seat: Seat) {
   claim if succeeds { has_moved_on(old self, self) }
@@ -440,17 +395,6 @@ fn Room.next_round(edit self) {
   @begin_pricing()
 }
 
-fn Room.board(self) -> Text {
-  view.round_heading(@running(), "the hunt")
-    + view.board(@hunt().market, @names(), @running().ledger.chips)
-}
-
-fn Room.slip(self, seat: Seat) -> Text { view.slip(@hunt().market, @names(), @hunt().slips[seat]) }
-
-fn Room.bets(self, seat: Seat) -> Text {
-  view.bets(@running().cards, @names(), @running().ledger.bets, seat)
-}
-
 fn Room.sheets(self) -> [Sheet] {
   :pricing(sheets) = @running().phase else panic("this is only called during the pricing")
   sheets
@@ -470,40 +414,4 @@ fn fresh_rng() -> Rng {
   }
 
   random.new(Random.below(Int.max_value()))
-}
-
-fn Room.allow(edit self, time: Duration) { @deadline = Clock.monotonic() + time }
-
-fn Room.allow_at_most(edit self, time: Duration) {
-  @deadline = min(@due_at(), Clock.monotonic() + time)
-}
-
-fn Room.turn_limit(self) -> MonotonicTime {
-  (@turn_began else panic("this is only called during a turn")) + turn_time
-}
-
-fn Room.due_at(self) -> MonotonicTime { @deadline else panic("a game always has a deadline") }
-
-fn Room.time_left(self) -> Text { view.time_left(@due_at() - Clock.monotonic()) }
-
-fn Room.seating(self) -> Text { "At table {@name}: {@names().join(", ")}.\n" }
-
-fn Room.tell(edit self, seat: Seat, text: Str) {
-  if @players[seat].occupant is :person(client) { @notices.push(Notice { client, text }) }
-}
-
-fn Room.announce(edit self, text: Str) {
-  claim @notices == old @notices + to_everyone(@players, text)
-
-  for seat in 0..@players.size {
-    invariant @notices == old @notices + to_everyone(@players[..seat], text)
-
-    @tell(seat, text)
-  }
-}
-
-spec fn to_everyone(players: [Player], text: Str) -> [Notice] {
-  players.filter_map(player => {
-    if player.occupant is :person(client) { some(Notice { client, text }) } else { none }
-  })
 }

@@ -1,0 +1,66 @@
+// Who is told what, and which parts of the game each seat is shown.
+part of room
+
+// Text to send to a client, in whole lines.
+pub data Notice { client: ClientId, text: Text }
+
+// Returns what the changes since the last call have to tell the players, in order.
+pub fn Room.take_notices(edit self) -> List<Notice> { replace(edit @notices, []) }
+
+fn Room.tell(edit self, seat: Seat, text: Str) {
+  if @players[seat].occupant is :person(client) { @notices.push(Notice { client, text }) }
+}
+
+fn Room.announce(edit self, text: Str) {
+  claim @notices == old @notices + to_everyone(@players, text)
+
+  for seat in 0..@players.size {
+    invariant @notices == old @notices + to_everyone(@players[..seat], text)
+
+    @tell(seat, text)
+  }
+}
+
+spec fn to_everyone(players: [Player], text: Str) -> [Notice] {
+  players.filter_map(player => {
+    if player.occupant is :person(client) { some(Notice { client, text }) } else { none }
+  })
+}
+
+// What a player sees when they look.
+fn Room.scene(self, seat: Seat) -> Text {
+  current = @game else return @seating()
+  match current.phase {
+    :pricing(sheets) => {
+      view.round_heading(current, "post your prices")
+        + view.sheet(current.cards, sheets[seat])
+        + view.pricing_hint
+        + "You have {view.in_chips(current.ledger.chips[seat])}. {@time_left()}"
+    }
+    :hunting(_) => @board() + @slip(seat) + @turn_prompt(seat)
+    :racing(_) => "The race is on.\n"
+    :settled => "The next round is about to start.\n"
+  }
+}
+
+fn Room.turn_prompt(self, seat: Seat) -> Text {
+  hunter = @hunt().turns[0]
+  if not @players[hunter].is_person() { return "{@players[hunter].name} is hunting.\n" }
+  if seat != hunter { return "{@players[hunter].name} is hunting. {@time_left()}" }
+  view.hunting_hint(@players[(seat + 1) % @players.size].name) + @time_left()
+}
+
+fn Room.seating(self) -> Text { "At table {@name}: {@names().join(", ")}.\n" }
+
+fn Room.board(self) -> Text {
+  view.round_heading(@running(), "the hunt")
+    + view.board(@hunt().market, @names(), @running().ledger.chips)
+}
+
+fn Room.slip(self, seat: Seat) -> Text { view.slip(@hunt().market, @names(), @hunt().slips[seat]) }
+
+fn Room.bets(self, seat: Seat) -> Text {
+  view.bets(@running().cards, @names(), @running().ledger.bets, seat)
+}
+
+fn Room.time_left(self) -> Text { view.time_left(@due_at() - Clock.monotonic()) }
