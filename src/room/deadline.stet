@@ -1,4 +1,5 @@
-// A table's clock: how long each stage of a game gets, and when the current one is up.
+// A table's clock: how long each stage of a game gets, and when the current one is up. No other
+// file sets the deadline.
 part of room
 
 const pricing_time = 4m
@@ -11,15 +12,35 @@ pub fn Room.is_due(self, now: MonotonicTime) -> Bool { @deadline is some(time) a
 
 fn Room.due_at(self) -> MonotonicTime { @deadline else panic("a game always has a deadline") }
 
-fn Room.allow(edit self, time: Duration) { @deadline = Clock.monotonic() + time }
-
-fn Room.allow_at_most(edit self, time: Duration) {
-  @deadline = min(@due_at(), Clock.monotonic() + time)
+// Gives the stage that has just begun its time. In a race, each picture starts the clock again.
+fn Room.start_clock(edit self) {
+  now = Clock.monotonic()
+  if @running().hunter() is not none { @turn_began = now }
+  @deadline = now + @time_allowed()
 }
 
-fn Room.turn_limit(self) -> MonotonicTime {
-  (@turn_began else panic("this is only called during a turn")) + turn_time
+fn Room.time_allowed(self) -> Duration {
+  match @running().phase {
+    :pricing(_) => pricing_time
+    :hunting(hunt) => if @players[hunt.turns[0]].is_person() { turn_time } else { robot_time }
+    :racing(_) => picture_time
+    :settled => results_time
+  }
 }
+
+// The seat has just changed hands. If it's that seat's turn, a robot may only shorten the turn,
+// and a person gets back whatever a robot cut from it.
+fn Room.retime_turn(edit self, seat: Seat) {
+  current = @game else return
+  if current.hunter() != seat { return }
+  @deadline = if @players[seat].is_person() {
+    (@turn_began else panic("every turn starts the clock")) + turn_time
+  } else {
+    min(@due_at(), Clock.monotonic() + robot_time)
+  }
+}
+
+fn Room.stop_clock(edit self) { @deadline = none }
 
 spec fn is_within_turn_limit(room: Room) -> Bool {
   if room.game is some(current) and current.hunter() is not none {

@@ -61,7 +61,7 @@ fn Room.hand_to_robot(edit self, seat: Seat) {
 
   @announce("{@players[seat].name} leaves the table. A robot plays on for them.\n")
   @players[seat].occupant = :departed
-  if @running().hunter() == seat { @allow_at_most(robot_time) }
+  @retime_turn(seat)
   if @running().phase is :pricing(_) {
     @price_for_robots()
     @begin_hunt_if_ready()
@@ -124,10 +124,7 @@ pub fn Room.rejoin(edit self, client: ClientId, name: Name, key: Str) -> ClientI
 
   @tell(seat, taken_back)
   previous = replace(edit @players[seat].occupant, :person(client))
-
-  // A robot that had their turn would have moved sooner.
-  if @game is some(current) and current.hunter() == seat { @deadline = @turn_limit() }
-
+  @retime_turn(seat)
   @announce("{name} is back.\n")
   @tell(seat, @scene(seat))
   if @game is not none { @tell(seat, @bets(seat)) }

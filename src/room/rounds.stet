@@ -18,7 +18,7 @@ fn Room.check_not_started(self) fails Refused {
 }
 
 fn Room.begin_pricing(edit self) {
-  @allow(pricing_time)
+  @start_clock()
   @price_for_robots()
   for seat in 0..@players.size { @tell(seat, @scene(seat)) }
 }
@@ -103,9 +103,7 @@ fn Room.begin_turn(edit self) {
     and (after == before or before.stage().is_before(after.stage()))
 
   hunter = @running().hunter() else return @begin_race()
-  now = Clock.monotonic()
-  @turn_began = now
-  @deadline = now + if @players[hunter].is_person() { turn_time } else { robot_time }
+  @start_clock()
   for seat in 0..@players.size {
     // The hunter has only just seen the board, unless a bundle has changed it.
     has_changed = seat == hunter and not @hunt().market.taken.is_empty()
@@ -162,7 +160,7 @@ fn Room.begin_race(edit self) {
   var rng = fresh_rng()
   @running().run_race(edit rng)
   @rolls_shown = 0
-  @allow(picture_time)
+  @start_clock()
   @announce(view.round_heading(@running(), "the race") + "No more bets. They're off!\n")
 }
 
@@ -178,7 +176,7 @@ fn Room.reveal_missed(edit self) {
 fn Room.show_race(edit self, race: Race) {
   if race.is_decided_after(@rolls_shown) { return @settle(race) }
   @rolls_shown += view.rolls_per_picture
-  @allow(picture_time)
+  @start_clock()
   @announce(view.track(race, @rolls_shown))
 }
 
@@ -188,7 +186,7 @@ fn Room.settle(edit self, race: Race) {
   after = @running().ledger.chips
   @announce(view.results(@running().cards, race.order) + view.standings(@names(), before, after))
   if @running().is_over() { return @end_game(view.winners(@names(), after)) }
-  @allow(results_time)
+  @start_clock()
 }
 
 fn Room.next_round(edit self) {
@@ -199,7 +197,7 @@ fn Room.next_round(edit self) {
 
 pub fn Room.end_game(edit self, last_words: Str) {
   @game = none
-  @deadline = none
+  @stop_clock()
   @players.retain(player => player.occupant is :person(_) | :robot)
   @announce("{last_words}{@seating()}Type start to play again.\n")
 }
