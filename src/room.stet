@@ -91,7 +91,7 @@ pub fn Room.play(edit self, client: ClientId, move: Move) fails Refused {
       and after.phase == before.phase
       and @deadline == old @deadline
       and (succeeds or (after == before and @notices == old @notices))
-      and @players.find_where(player => player.occupant == :person(client)) is some(giver)
+      and seat_of_client(self, client) is some(giver)
       and if @players.find_where(player => player.name == name) is some(receiver) {
         succeeds == before.allows_gift(giver, receiver, amount)
           and (fails or is_gift(giver, receiver, amount, before.ledger, after.ledger))
@@ -103,21 +103,20 @@ pub fn Room.play(edit self, client: ClientId, move: Move) fails Refused {
   // No move costs anyone else a chip.
   claim if old @game is some(before) and @game is some(after) {
     every seat, chips in before.ledger.chips {
-      after.ledger.chips[seat] >= chips or @players.get(seat)?.occupant == :person(client)
+      after.ledger.chips[seat] >= chips or sits_at(self, client, seat)
     }
   }
 
   // The only move that unseals the prices is the last player's `ready`.
   claim if old @game is some(before) and before.phase is :pricing(sheets) and @game is some(after) {
     after.phase is :pricing(_)
-      or (move is :ready and every seat, sheet in sheets {
-        sheet.is_ready or @players.get(seat)?.occupant == :person(client)
-      })
+      or (move is :ready
+        and every seat, sheet in sheets { sheet.is_ready or sits_at(self, client, seat) })
   }
 
   // Nobody can place a rival's slip, or end a rival's turn.
   claim if old @game is some(before) and before.hunter() is some(hunter) {
-    @players.get(hunter)?.occupant == :person(client)
+    sits_at(self, client, hunter)
       or (@game is some(after)
         and after.ledger == before.ledger
         and after.stage() == before.stage())

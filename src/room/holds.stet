@@ -13,7 +13,7 @@ pub fn Room.cut_off(edit self, client: ClientId) {
   // The game and its clock go on as they were, with just this client's seat held.
   claim @game == old @game and @deadline == old @deadline
   claim if @game is not none {
-    (old @players).find_where(player => player.occupant == :person(client)) is some(seat)
+    seat_of_client(old self, client) is some(seat)
       and is_same_apart_from(seat, old @players, @players)
       and last Clock.monotonic returned now
       and @players[seat] == Player { ..(old @players)[seat], occupant: :held(now + 90s) }
@@ -79,8 +79,7 @@ pub fn Room.rejoin(edit self, client: ClientId, name: Name, key: Str) -> ClientI
   }
 
   claim if fails { @notices == old @notices }
-  claim if (old @players).find_where(each => each.name == name and each.key?.text == key)
-      is some(seat) {
+  claim if seat_with_key(old self, name, key) is some(seat) {
     was = (old @players)[seat]
     is_same_apart_from(seat, old @players, @players)
       and @players[seat].name == name
@@ -111,7 +110,7 @@ pub fn Room.rejoin(edit self, client: ClientId, name: Name, key: Str) -> ClientI
   claim if succeeds
       and @game is some(current)
       and current.hunter() is some(hunter)
-      and (old @players).find_where(each => each.name == name and each.key?.text == key) == hunter {
+      and seat_with_key(old self, name, key) == hunter {
     old @turn_began is some(began) and @deadline == began + 120s
   } else {
     @deadline == old @deadline
@@ -129,6 +128,10 @@ pub fn Room.rejoin(edit self, client: ClientId, name: Name, key: Str) -> ClientI
   @tell(seat, @scene(seat))
   if @game is not none { @tell(seat, @bets(seat)) }
   if previous is :person(displaced) { displaced } else { none }
+}
+
+spec fn seat_with_key(room: Room, name: Str, key: Str) -> Int? {
+  room.players.find_where(player => player.name == name and player.key?.text == key)
 }
 
 fn Player.answers_to(self, name: Name, guess: Str) -> Bool {

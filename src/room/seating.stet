@@ -94,6 +94,15 @@ fn Room.seat_of(self, client: ClientId) -> Seat {
     else panic("the hall only sends a table its own clients")
 }
 
+// The claims look for a client's seat by these two, so that they don't rest on `seat_of`.
+spec fn seat_of_client(room: Room, client: ClientId) -> Int? {
+  room.players.find_where(player => player.occupant == :person(client))
+}
+
+spec fn sits_at(room: Room, client: ClientId, seat: Int) -> Bool {
+  room.players.get(seat)?.occupant == :person(client)
+}
+
 fn Room.seat_named(self, name: Name) -> Seat fails Refused {
   @names().find(name) else fail Refused { reason: "There's no {name} at this table." }
 }

@@ -61,11 +61,10 @@ pub fn answer_hides_secrets(
   clock: StoppedClock,
 ) -> Bool fails nothing {
   proved require is_private(move) and a.notices == b.notices
-  proved require a.players.find_where(player => player.occupant == :person(client)) is some(seat)
-    and look_alike(seat, a, b)
+  proved require seat_of_client(a, client) is some(seat) and look_alike(seat, a, b)
   claim result
 
-  spec seat = a.players.find_where(player => player.occupant == :person(client)) else 0
+  spec seat = seat_of_client(a, client) else 0
   with Clock = clock {
     (one, other) = (a.refusal_of(client, move), b.refusal_of(client, move))
     prove one == other by { cases move }
@@ -95,8 +94,7 @@ pub fn gift_hides_secrets(
   clock: StoppedClock,
 ) -> Bool fails nothing {
   proved require move is :give(_, _) and a.notices == b.notices
-  proved require a.players.find_where(player => player.occupant == :person(client)) is some(seat)
-    and look_alike(seat, a, b)
+  proved require seat_of_client(a, client) is some(seat) and look_alike(seat, a, b)
   claim result
 
   with Clock = clock {
@@ -117,7 +115,7 @@ pub fn private_move_is_unseen(
   rival: Seat,
 ) -> ProofOnly<Bool> fails nothing {
   proved require is_private(move) and room.game is not none and room.notices.is_empty()
-  proved require room.players.get(rival) is some(player) and player.occupant != :person(client)
+  proved require rival < room.players.size and not sits_at(room, client, rival)
   claim result
 
   before = copy room
