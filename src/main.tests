@@ -6,27 +6,14 @@ import sim
 import tasks
 import server/scenarios { checkpoint, close, send_sigterm, wait, write_bytes, write_bytes_until }
 import ./manual
+import ./scenes/helpers {
+  ann_leaves, greeting, line_after, masked, pass_every_turn, pass_until_turn_of, prices,
+  prices_with_a, receive, receive_at, receive_until, send, skip_to_race, skip_to_race_with_bet,
+  start_at_den, start_game, start_hunt, wait_until, way_back,
+}
 
 fn with_server(scenario: fn()) {
   scenarios.run(main, settings: ["--listen", "127.0.0.1:8090"], scenario)
-}
-
-// Sends lines on the named connection, which stays open, and returns what has arrived there.
-fn send(connection: Str, lines: Str) -> Text {
-  write_bytes(connection, "{lines}\n", 200ms).bytes().utf8_lossy()
-}
-
-fn receive(connection: Str) -> Text { write_bytes(connection, "", 200ms).bytes().utf8_lossy() }
-
-// The line that a player was told to type if they're cut off.
-fn way_back(reply: Str) -> Text { line_after("If you're cut off, type: ", reply) }
-
-// Puts KEY in place of the random key in the answer to a join.
-fn masked(reply: Str) -> Text { reply.replace(way_back(reply).last_bytes(12), "KEY") }
-
-// What only a newcomer is told.
-fn greeting(name: Str, table_name: Str) -> Text {
-  "If you're cut off, type: rejoin {name} {table_name} KEY\n{manual.lobby_hint}"
 }
 
 test "players see who comes and goes at their own table" with scenarios {
@@ -90,17 +77,6 @@ test "a shutdown says goodbye, and doesn't wait for an idle client" with scenari
   })
 }
 
-// Prices every claim alike.
-fn prices(bid: Int, ask: Int) -> Text {
-  "price " + ["a", "b", "c", "d", "e"].map(letter => "{letter} {bid} {ask}").join(" ")
-}
-
-fn start_game(names: [Str]) {
-  for name in names { _ = send(name, "join {name}") }
-  _ = send(names[0], "start")
-  for name in names { _ = receive(name) }
-}
-
 test "a game needs two players, and nobody can join it late" with scenarios {
   with_server(() => {
     expect send("ann", "join ann\nready").ends_with("! The game hasn't started. Type start.\n")
@@ -153,30 +129,6 @@ test "a player who keeps typing can't hold up the pricing or the hunt" with scen
     wait(10s)
     expect receive(hunter).starts_with("{hunter} runs out of time.\n")
   })
-}
-
-// Starts a game in which each player prices every claim alike, and returns the order of the first
-// lap of turns.
-fn start_hunt(bookmakers: [(Str, Int)]) -> List<Text> {
-  start_game(bookmakers.map(((name, _)) => name))
-  for (name, price) in bookmakers[1..] { _ = send(name, "{prices(price, price)}\nready") }
-  (last, price) = bookmakers[0]
-  turns = line_after("Turns: ", send(last, "{prices(price, price)}\nready")).trim_suffix(".")
-  for (name, _) in bookmakers { _ = receive(name) }
-  turns.split_text(", ").list()[..bookmakers.size].map(name => Text(name))
-}
-
-// The rest of the first line that has `start` in it.
-fn line_after(start: Str, text: Str) -> Text {
-  (text.cut_text(start).1 else panic("no {start} in {text}")).cut('\n').0
-}
-
-fn pass_until_turn_of(name: Str, lap: [Text]) {
-  for other in lap[..lap.find_where(each => each == name) else panic("no such player")] {
-    _ = send(other, "pass")
-  }
-
-  for each in lap { _ = receive(each) }
 }
 
 test "a sure thing is announced and rewarded, and a gamble is shown how it loses" with scenarios {
@@ -237,13 +189,6 @@ test "hunters who all submit at once never share the same tickets" with scenario
     seen = receive(lap[3])
     expect seen.count("places a bundle") == 1 and seen.starts_with("{lap[0]} places a bundle")
   })
-}
-
-// Lets time pass until the text arrives, and returns all that arrived.
-fn receive_until(connection: Str, text: Str) -> Text {
-  seen = write_bytes_until(connection, "", 30m, reply => reply.bytes().contains(text)).bytes()
-  expect seen.contains(text)
-  seen.utf8_lossy()
 }
 
 test "a bet is settled by the race, even if its loser has left" with scenarios {
@@ -610,14 +555,6 @@ test "bets lists a player's side of each bet, until the race is settled" with sc
 const no_match = "! No seat matches that name, table and key.\n"
 const taken_back = "Your seat was taken back from another connection.\n"
 
-// Starts a game for Ann and Bo at table den, and returns the lines that they'd rejoin with.
-fn start_at_den() -> (Text, Text) {
-  lines = (way_back(send("ann", "join ann den")), way_back(send("bo", "join bo den")))
-  _ = send("ann", "start")
-  _ = receive("bo")
-  lines
-}
-
 test "a key takes its seat from a connection that's still open" with scenarios {
   with_server(() => {
     (anns_line, _) = start_at_den()
@@ -668,18 +605,6 @@ test "of the connections that use a key at once, just one is left with the seat"
 }
 
 const ann_is_cut_off = "ann is cut off. Their seat is held for 90 seconds.\n"
-const ann_leaves = "ann leaves the table. A robot plays on for them.\n"
-
-// Waits until that long after `start`, which is a checkpoint's time.
-fn wait_until(start: Int, time: Duration) { wait(time - Duration.from_ms(checkpoint().at - start)) }
-
-// Expects silence until just before that long after `start`, and returns what then arrives.
-fn receive_at(connection: Str, start: Int, time: Duration) -> Text {
-  wait_until(start, time - 700ms)
-  expect receive(connection) == ""
-  wait_until(start, time + 500ms)
-  receive(connection)
-}
 
 // Ann prices A and drops after 10 seconds, and Bo gets ready. Returns her line and when they began.
 fn drop_while_pricing() -> (Text, Int) {
@@ -885,19 +810,6 @@ test "a gift that can't be made is refused in private, for the first reason" wit
 expect manual.help.contains("\ngive 50 to NAME ")
 expect manual.help.contains("not during a hunt or the last race")
 
-// Has Ann and Bo pass all of their turns. A pass out of turn is refused.
-fn pass_every_turn() {
-  for _ in 0..3 {
-    for name in ["ann", "bo"] { _ = send(name, "pass") }
-  }
-}
-
-// Takes Ann and Bo from the pricing to the race, with no bets.
-fn skip_to_race() {
-  for name in ["ann", "bo"] { _ = send(name, "{prices(40, 40)}\nready") }
-  pass_every_turn()
-}
-
 const out_of_gifts = "! You've made your 3 gifts for this round.\n"
 const gifts_wait = "! Gifts have to wait until the betting is over.\n"
 
@@ -935,15 +847,6 @@ test "a gift can't cover a refused bundle, and leaves the turn and its slip alon
       and seen.ends_with(" 90 seconds left.\n")
     expect send("ann", "submit").starts_with("! ann couldn't pay")
   })
-}
-
-// Takes Ann and Bo from the pricing to the race, with Bo buying 2 A from Ann at 40.
-fn skip_to_race_with_bet() {
-  for name in ["ann", "bo"] { _ = send(name, "{prices(30, 40)}\nready") }
-  _ = send("ann", "pass")
-  _ = send("bo", "buy 2 a ann\nsubmit")
-  pass_every_turn()
-  for name in ["ann", "bo"] { _ = receive(name) }
 }
 
 // The `bets` and `chips` columns of a player's row in a race's results.
@@ -1276,9 +1179,6 @@ test "look counts one chip, and so does what a returning player is shown" with s
     expect send("ann", "give 1 to bo\nlook").contains("\nYou have 0 chips. ")
   })
 }
-
-// Prices claim A, and the others at 45 and 55.
-fn prices_with_a(bid: Int, ask: Int) -> Text { "{prices(45, 55)} a {bid} {ask}" }
 
 test "a line's later price for a claim stands, and one bad price refuses the line" with scenarios {
   with_server(() => {
