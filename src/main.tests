@@ -9,7 +9,7 @@ import ./manual
 import ./scenes/helpers {
   ann_leaves, greeting, line_after, masked, pass_every_turn, pass_until_turn_of, prices,
   prices_with_a, receive, receive_at, receive_until, send, skip_to_race, skip_to_race_with_bet,
-  start_at_den, start_game, start_hunt, wait_until, way_back,
+  start_game, wait_until, way_back,
 }
 
 fn with_server(scenario: fn()) {
@@ -94,7 +94,7 @@ test "a game needs two players, and nobody can join it late" with scenarios {
 
 test "prices stay secret until everyone's are final" with scenarios {
   with_server(() => {
-    start_game(["ann", "bo"])
+    _ = start_game(["ann", "bo"])
     expect send("ann", "price a 71 77\nready").ends_with("! You haven't priced B yet.\n")
     expect send("ann", "{prices(71, 77)}\nready").ends_with("77\nann is ready.\n")
     expect send("ann", "price a 1 2") == "! Your prices are final.\n"
@@ -107,7 +107,7 @@ test "prices stay secret until everyone's are final" with scenarios {
 
 test "the pricing ends after four minutes" with scenarios {
   with_server(() => {
-    start_game(["ann", "bo"])
+    _ = start_game(["ann", "bo"])
     wait(238s)
     expect receive("ann") == ""
     wait(2s)
@@ -117,7 +117,7 @@ test "the pricing ends after four minutes" with scenarios {
 
 test "a player who keeps typing can't hold up the pricing or the hunt" with scenarios {
   with_server(() => {
-    start_game(["ann", "bo"])
+    _ = start_game(["ann", "bo"])
     wait(230s)
     expect not send("ann", "look\n{prices(1, 2)}\nstart\nready").contains("the hunt")
     wait(10s)
@@ -133,8 +133,9 @@ test "a player who keeps typing can't hold up the pricing or the hunt" with scen
 
 test "a sure thing is announced and rewarded, and a gamble is shown how it loses" with scenarios {
   with_server(() => {
-    lap = start_hunt([("ann", 50), ("bo", 30), ("cy", 42)])
-    pass_until_turn_of("ann", lap)
+    party = start_game(["ann", "bo", "cy"])
+    turns = party.open_hunt([prices(50, 50), prices(30, 30), prices(42, 42)])
+    pass_until_turn_of("ann", turns)
     expect send("ann", "buy 2 a from bo").starts_with("Your slip:\n  buy 2 A from bo at 30  (")
     _ = send("ann", "sell 2 a to cy")
     expect receive("bo") == ""
@@ -146,7 +147,7 @@ test "a sure thing is announced and rewarded, and a gamble is shown how it loses
     expect line_after("  ann ", board).words().first() == "550"
     expect line_after("  bo ", board).words().list()[..3] == ["500", "30/30(1)", "30/30"]
 
-    hunter = (lap + lap.reversed())[(lap.find("ann") else panic("ann is playing")) + 1]
+    hunter = turns[(turns.find("ann") else panic("ann is playing")) + 1]
     (rival, loss) = if hunter == "ann" { ("bo", 30) } else { ("ann", 50) }
     expect send(hunter, "buy b {rival}\nsubmit")
       .contains("A gamble. It loses {loss} if they finish ")
@@ -155,7 +156,8 @@ test "a sure thing is announced and rewarded, and a gamble is shown how it loses
 
 test "a bet is refused with its reason, and the turn goes on" with scenarios {
   with_server(() => {
-    pass_until_turn_of("ann", start_hunt([("ann", 50), ("bo", 100)]))
+    turns = start_game(["ann", "bo"]).open_hunt([prices(50, 50), prices(100, 100)])
+    pass_until_turn_of("ann", turns)
     expect send("bo", "pass").starts_with("! It isn't your turn")
     expect send("ann", "submit").starts_with("! Your slip is empty.")
     expect send("ann", "buy a ann") == "! You can't bet with yourself.\n"
@@ -172,29 +174,30 @@ test "a bet is refused with its reason, and the turn goes on" with scenarios {
 
 test "a turn ends after two minutes, and its slip isn't placed" with scenarios {
   with_server(() => {
-    lap = start_hunt([("ann", 50), ("bo", 50)])
-    _ = send(lap[0], "buy a {lap[1]}")
+    turns = start_game(["ann", "bo"]).open_hunt([prices(50, 50), prices(50, 50)])
+    _ = send(turns[0], "buy a {turns[1]}")
     wait(117s)
-    expect receive(lap[1]) == ""
+    expect receive(turns[1]) == ""
     wait(3s)
-    expect receive(lap[1]).starts_with("{lap[0]} runs out of time.\nYour turn.")
+    expect receive(turns[1]).starts_with("{turns[0]} runs out of time.\nYour turn.")
   })
 }
 
 test "hunters who all submit at once never share the same tickets" with scenarios {
   with_server(() => {
-    lap = start_hunt([("ann", 50), ("bo", 50), ("cy", 50), ("di", 50)])
-    for name in lap[..3] { _ = send(name, "buy 2 a {lap[3]}") }
-    _ = simulate(only: [], () => tasks.map(lap[..3], name => send(name, "submit\nsubmit")))
-    seen = receive(lap[3])
-    expect seen.count("places a bundle") == 1 and seen.starts_with("{lap[0]} places a bundle")
+    party = start_game(["ann", "bo", "cy", "di"])
+    turns = party.open_hunt(List.filled(4, prices(50, 50)))
+    for name in turns[..3] { _ = send(name, "buy 2 a {turns[3]}") }
+    _ = simulate(only: [], () => tasks.map(turns[..3], name => send(name, "submit\nsubmit")))
+    seen = receive(turns[3])
+    expect seen.count("places a bundle") == 1 and seen.starts_with("{turns[0]} places a bundle")
   })
 }
 
 test "a bet is settled by the race, even if its loser has left" with scenarios {
   with_server(() => {
-    lap = start_hunt([("ann", 40), ("bo", 40)])
-    (buyer, seller) = (lap[0], lap[1])
+    turns = start_game(["ann", "bo"]).open_hunt([prices(40, 40), prices(40, 40)])
+    (buyer, seller) = (turns[0], turns[1])
     _ = send(buyer, "buy 2 c {seller}\nsubmit")
     _ = send(seller, "pass\npass\nleave")
     expect send(buyer, "pass").ends_with("No more bets. They're off!\n")
@@ -217,22 +220,23 @@ test "a bet is settled by the race, even if its loser has left" with scenarios {
 test "a game ends even if nobody does anything, and the table can play again" with scenarios {
   set_time_limit(120s)
   with_server(() => {
-    start_game(["ann", "bo"])
+    _ = start_game(["ann", "bo"])
     for round in [2, 3] {
       _ = receive_until("ann", "Round {round} of 3: post")
       for name in ["ann", "bo"] { _ = send(name, "") }  // or they'd be dropped as idle
     }
 
     expect receive_until("ann", "play again").contains("\nann and bo tie with 500 chips!\n")
-    expect send("cy", "join cy\nstart").contains("Round 1 of 3")
+    expect send("cy", "join cy den\nstart").contains("Round 1 of 3")
   })
 }
 
 test "a sure thing that was missed is shown once the betting is over" with scenarios {
   with_server(() => {
-    lap = start_hunt([("ann", 50), ("bo", 10), ("cy", 90)])
-    for name in lap + [lap[2], lap[1]] { expect not send(name, "pass").contains("You left") }
-    seen = send(lap[0], "pass") + receive("ann")
+    party = start_game(["ann", "bo", "cy"])
+    turns = party.open_hunt([prices(50, 50), prices(10, 10), prices(90, 90)])
+    for name in turns[..5] { expect not send(name, "pass").contains("You left") }
+    seen = send(turns[0], "pass") + receive("ann")
     expect seen.contains("You left a sure thing behind, worth at least ")
   })
 }
@@ -250,7 +254,7 @@ test "robots fill free seats, under names that aren't taken" with scenarios {
 test "a robot takes over from a player who leaves, until the game ends" with scenarios {
   set_time_limit(120s)
   with_server(() => {
-    start_game(["ann", "bo"])
+    _ = start_game(["ann", "bo"])
     _ = send("ann", "{prices(0, 0)}\nready")
     _ = send("bo", "price a 71 77")
     close("bo")
@@ -261,16 +265,16 @@ test "a robot takes over from a player who leaves, until the game ends" with sce
     expect line_after("  bo ", board).words().get(1) == "71/77"
 
     expect receive_until("ann", "Round 2").contains("bo places a bundle")
-    expect receive_until("ann", "play again").contains("At table main: ann.\n")
+    expect receive_until("ann", "play again").contains("At table den: ann.\n")
   })
 }
 
 test "a player who leaves on their turn doesn't hold up the table" with scenarios {
   with_server(() => {
-    lap = start_hunt([("ann", 50), ("bo", 50)])
-    _ = send(lap[0], "buy 3 a {lap[1]}\nquit")
+    turns = start_game(["ann", "bo"]).open_hunt([prices(50, 50), prices(50, 50)])
+    _ = send(turns[0], "buy 3 a {turns[1]}\nquit")
     wait(3s)
-    seen = receive(lap[1])
+    seen = receive(turns[1])
     expect seen.contains("Your turn.") and not seen.contains("buy 3")
   })
 }
@@ -320,19 +324,19 @@ test "a client that stops reading is dropped, and the table carries on" with sce
 
 test "look and mistimed moves are answered in every phase" with scenarios {
   with_server(() => {
-    expect send("cy", "join cy den\nlook").ends_with("robots 2.\nAt table den: cy.\n")
-    lap = start_hunt([("ann", 50), ("bo", 50)])
+    expect send("cy", "join cy\nlook").ends_with("robots 2.\nAt table main: cy.\n")
+    turns = start_game(["ann", "bo"]).open_hunt([prices(50, 50), prices(50, 50)])
     expect send("ann", "price a 1 2") == "! It isn't time to post prices.\n"
-    _ = send(lap[0], "buy 3 a {lap[1]}\nsubmit")
-    _ = receive(lap[1])
-    expect line_after("  {lap[1]} ", send(lap[1], "look")).words().get(1) == "50/-"
+    _ = send(turns[0], "buy 3 a {turns[1]}\nsubmit")
+    _ = receive(turns[1])
+    expect line_after("  {turns[1]} ", send(turns[1], "look")).words().get(1) == "50/-"
 
-    _ = send(lap[1], "pass\npass")
-    _ = send(lap[0], "pass")
-    expect send(lap[0], "look\nclear\npass")
+    _ = send(turns[1], "pass\npass")
+    _ = send(turns[0], "pass")
+    expect send(turns[0], "look\nclear\npass")
       == "The race is on.\n! It isn't time to bet.\n! It isn't time to bet.\n"
-    _ = receive_until(lap[0], "They finish")
-    expect send(lap[0], "look") == "The next round is about to start.\n"
+    _ = receive_until(turns[0], "They finish")
+    expect send(turns[0], "look") == "The next round is about to start.\n"
   })
 }
 
@@ -341,7 +345,7 @@ fn seen_by_rival(price: Int) -> Text {
   var seen = Text()
   with Random = FakeRandom {} {
     with_server(() => {
-      start_game(["ann", "bo"])
+      _ = start_game(["ann", "bo"])
       for lines in ["price c {price} {price}", prices(price, price), "look", "ready"] {
         _ = send("ann", lines)
         seen.add(send("bo", "look\nprice c 50 50\nready\nbuy c ann\nsubmit\nstart\nhelp"))
@@ -388,20 +392,20 @@ fn with_buggy_server(panics: Int = 1, scenario: fn()) {
 
 test "a panic at a deadline calls off that game alone" with scenarios, Bug = Switch {} {
   with_buggy_server(() => {
-    lap = start_hunt([("ann", 50), ("bo", 50)])
-    for name in [lap[0], lap[1], lap[1]] { _ = send(name, "pass") }
-    _ = send("cy", "join cy den\nrobots 1\nstart")
-    for name in lap { _ = receive(name) }
+    turns = start_game(["ann", "bo"]).open_hunt([prices(50, 50), prices(50, 50)])
+    for name in turns[..3] { _ = send(name, "pass") }
+    _ = send("cy", "join cy\nrobots 1\nstart")
+    for name in ["ann", "bo"] { _ = receive(name) }
 
     // The last turn runs out, and then the race can't begin. None of that step is sent.
     since = checkpoint()
     Bug.turn(on: true)
     wait(2m)
     Bug.turn(on: false)
-    for name in lap {
+    for name in ["ann", "bo"] {
       expect receive(name)
         == "The server made a mistake, and this game is called off. Sorry.\n"
-          + "At table main: ann, bo.\nType start to play again.\n"
+          + "At table den: ann, bo.\nType start to play again.\n"
     }
 
     expect since.was_logged("the game at table") and receive("cy") == ""
@@ -414,17 +418,17 @@ test "a panic at a deadline calls off that game alone" with scenarios, Bug = Swi
 
 test "a panic in a move costs only its sender's connection" with scenarios, Bug = Switch {} {
   with_buggy_server(() => {
-    lap = start_hunt([("ann", 50), ("bo", 50)])
-    for name in [lap[0], lap[1], lap[1]] { _ = send(name, "pass") }
-    for name in lap { _ = receive(name) }
+    turns = start_game(["ann", "bo"]).open_hunt([prices(50, 50), prices(50, 50)])
+    for name in turns[..3] { _ = send(name, "pass") }
+    for name in ["ann", "bo"] { _ = receive(name) }
 
     Bug.turn(on: true)
-    expect write_bytes(lap[0], "pass\n", 200ms).is_closed()
+    expect write_bytes(turns[0], "pass\n", 200ms).is_closed()
     Bug.turn(on: false)
-    expect receive(lap[1]) == "{lap[0]} is cut off. Their seat is held for 90 seconds.\n"
+    expect receive(turns[1]) == "{turns[0]} is cut off. Their seat is held for 90 seconds.\n"
     wait(91s)
-    expect receive(lap[1]) == "{lap[0]} leaves the table. A robot plays on for them.\n"
-    _ = receive_until(lap[1], "They finish")
+    expect receive(turns[1]) == "{turns[0]} leaves the table. A robot plays on for them.\n"
+    _ = receive_until(turns[1], "They finish")
   })
 }
 
@@ -473,14 +477,14 @@ test "a stranger's flood of lines can't get a player dropped for falling behind"
 
 test "a panic as a connection closes doesn't leave its seat taken" with scenarios, Bug = Switch {} {
   with_buggy_server(() => {
-    start_game(["ann", "bo"])
+    _ = start_game(["ann", "bo"])
     Bug.turn(on: true)
     close("bo")
     wait(91s)
     Bug.turn(on: false)
     close("ann")
     wait(1h)
-    expect masked(send("bo", "join bo")).ends_with("At table main: bo.\n{greeting("bo", "main")}")
+    expect masked(send("bo", "join bo den")).ends_with("At table den: bo.\n{greeting("bo", "den")}")
   })
 }
 
@@ -488,8 +492,8 @@ test "however someone goes, a panic in their leaving frees the seat and ends onl
     with scenarios, Bug = Switch {} {
   last_line = each("", "quit", "leave", "x".repeat(513))
   with_buggy_server(panics: 2, () => {
-    start_game(["ann", "bo"])
-    _ = send("cy", "join cy den\nrobots 1\nstart")
+    _ = start_game(["ann", "bo"])
+    _ = send("cy", "join cy\nrobots 1\nstart")
 
     Bug.turn(on: true)
     if last_line != "" { _ = send("bo", last_line) }
@@ -498,22 +502,22 @@ test "however someone goes, a panic in their leaving frees the seat and ends onl
     apology = "The server made a mistake, and this game is called off. Sorry.\n"
     if last_line == "quit" {
       expect receive("ann")
-        == "{apology}At table main: ann, bo.\nType start to play again.\nbo leaves the table.\n"
+        == "{apology}At table den: ann, bo.\nType start to play again.\nbo leaves the table.\n"
     } else {
       expect receive("ann") == "bo is cut off. Their seat is held for 90 seconds.\n"
       wait(90s)
-      expect receive("ann") == "{apology}At table main: ann.\nType start to play again.\n"
+      expect receive("ann") == "{apology}At table den: ann.\nType start to play again.\n"
     }
 
     Bug.turn(on: false)
     expect receive("cy") == "" and send("cy", "look").contains("Round 1 of 3: post")
-    expect send("bo", "join bo\nstart").contains("Round 1 of 3: post")
+    expect send("bo", "join bo den\nstart").contains("Round 1 of 3: post")
   })
 }
 
 test "a shutdown during a game isn't taken for a mistake of the server's" with scenarios {
   with_server(() => {
-    start_game(["ann", "bo", "deaf"])
+    _ = start_game(["ann", "bo", "deaf"])
     _ = write_bytes("deaf", "rules\n".repeat(100), 0s)
     since = checkpoint()
     send_sigterm()
@@ -526,8 +530,8 @@ test "a shutdown during a game isn't taken for a mistake of the server's" with s
 
 test "bets lists a player's side of each bet, until the race is settled" with scenarios {
   with_server(() => {
-    expect send("cy", "join cy den\nbets").ends_with("! The game hasn't started. Type start.\n")
-    start_game(["ann", "bo"])
+    expect send("cy", "join cy\nbets").ends_with("! The game hasn't started. Type start.\n")
+    _ = start_game(["ann", "bo"])
     expect send("ann", "bets") == "You have no bets.\n"
     _ = send("ann", "{prices(30, 40)}\nready")
     board = send("bo", "{prices(50, 60)}\nready")
@@ -557,7 +561,7 @@ const taken_back = "Your seat was taken back from another connection.\n"
 
 test "a key takes its seat from a connection that's still open" with scenarios {
   with_server(() => {
-    (anns_line, _) = start_at_den()
+    anns_line = start_game(["ann", "bo"]).ways_back["ann"]
     seen = send("ann2", anns_line.upper_ascii())
     expect seen.starts_with("{manual.welcome}ann is back.\n\n== Round 1 of 3: post your prices")
     expect seen.ends_with("240 seconds left.\nYou have no bets.\n")
@@ -595,7 +599,7 @@ test "a key works outside a game, but not from a seat or once its own is freed" 
 
 test "of the connections that use a key at once, just one is left with the seat" with scenarios {
   with_server(() => {
-    (anns_line, _) = start_at_den()
+    anns_line = start_game(["ann", "bo"]).ways_back["ann"]
     _ = simulate(only: [], () => tasks.map_index(4, i => send("ann{i}", anns_line)))
     answers = ["ann", "ann0", "ann1", "ann2", "ann3"].map(name => send(name, "bets"))
     expect answers.count(answer => answer == "You have no bets.\n") == 1
@@ -608,7 +612,7 @@ const ann_is_cut_off = "ann is cut off. Their seat is held for 90 seconds.\n"
 
 // Ann prices A and drops after 10 seconds, and Bo gets ready. Returns her line and when they began.
 fn drop_while_pricing() -> (Text, Int) {
-  (anns_line, _) = start_at_den()
+  anns_line = start_game(["ann", "bo"]).ways_back["ann"]
   start = checkpoint().at
   _ = send("ann", "price A 30 40")
   wait_until(start, 10s)
@@ -652,7 +656,7 @@ test "a robot plays on once a hold runs out, until its person is back" with scen
 
 // Begins Ann's first turn, and puts a bet on her slip. Returns her line and when the turn began.
 fn begin_anns_turn() -> (Text, Int) {
-  (anns_line, _) = start_at_den()
+  anns_line = start_game(["ann", "bo"]).ways_back["ann"]
   _ = send("ann", "{prices(30, 40)}\nready")
   _ = send("bo", "{prices(0, 0)}\nready\npass")
   start = checkpoint().at
@@ -705,7 +709,8 @@ test "leave hands over at once, but a drop after coming back is held afresh" wit
 test "neither a stranger's guesses nor a rival's rejoins keep a player out" with scenarios {
   set_time_limit(120s)
   with_server(() => {
-    (anns_line, bos_line) = start_at_den()
+    party = start_game(["ann", "bo"])
+    (anns_line, bos_line) = (party.ways_back["ann"], party.ways_back["bo"])
     close("ann")
     _ = receive("bo")
     guesses = List.filled_by(1000, i => "rejoin ann den {i.zero_pad(12)}") + [
@@ -743,7 +748,8 @@ test "a game against robots is kept just while its seat is held" with scenarios 
 test "a game's end frees a held seat, and the others' keys last" with scenarios {
   set_time_limit(120s)
   with_server(() => {
-    (anns_line, bos_line) = start_at_den()
+    party = start_game(["ann", "bo"])
+    (anns_line, bos_line) = (party.ways_back["ann"], party.ways_back["bo"])
     for round in 1..=3 {
       if round > 1 { _ = receive_until("bo", "Round {round} of 3: post") }
       for name in ["ann", "bo"] { _ = send(name, "{prices(40, 40)}\nready") }
@@ -767,7 +773,7 @@ test "a game's end frees a held seat, and the others' keys last" with scenarios 
 
 test "a gift moves at once, and counts towards who hunts first" with scenarios {
   with_server(() => {
-    _ = start_at_den()
+    _ = start_game(["ann", "bo"])
     start = checkpoint().at
     first = "ann gives bo 50 chips. ann has 450, and bo has 550.\n"
     expect send("ann", "give 50 to bo") == first and receive("bo") == first
@@ -788,7 +794,7 @@ test "a gift that can't be made is refused in private, for the first reason" wit
     expect send("cy", "join cy\ngive 500 to bo")
       .ends_with("! The game hasn't started. Type start.\n")
 
-    _ = start_at_den()
+    _ = start_game(["ann", "bo"])
     for rest in ["", "50", "0 to bo", "-5 to bo", "1.5 to bo", "50 from bo"] {
       expect send("ann", "give {rest}") == bad_form
     }
@@ -815,7 +821,7 @@ const gifts_wait = "! Gifts have to wait until the betting is over.\n"
 
 test "three gifts last until the next pricing, even for someone who rejoins" with scenarios {
   with_server(() => {
-    (anns_line, _) = start_at_den()
+    anns_line = start_game(["ann", "bo"]).ways_back["ann"]
     _ = send("ann", "give 10 to bo\ngive 10 to bo")
     skip_to_race()
     expect send("ann", "give 10 to bo\ngive 10 to bo")
@@ -834,7 +840,7 @@ test "three gifts last until the next pricing, even for someone who rejoins" wit
 
 test "a gift can't cover a refused bundle, and leaves the turn and its slip alone" with scenarios {
   with_server(() => {
-    _ = start_at_den()
+    _ = start_game(["ann", "bo"])
     _ = send("ann", "give 450 to bo\n{prices(30, 40)}\nready")
     _ = send("bo", "{prices(50, 60)}\nready")
     start = checkpoint().at
@@ -862,7 +868,7 @@ test "a gift isn't counted as a bet, however the race ends" with scenarios {
     seed += 1
     with Random = FakeRandom { seed } {
       with_server(() => {
-        _ = start_at_den()
+        _ = start_game(["ann", "bo"])
         skip_to_race_with_bet()
         expect send("ann", "give 50 to bo\nbets").ends_with("Worst case: -120. Best case: +80.\n")
         seen = receive_until("ann", "They finish")
@@ -878,7 +884,7 @@ test "a gift isn't counted as a bet, however the race ends" with scenarios {
 test "chips that a bet could lose can't be given until it's settled" with scenarios {
   is_second_round = each(false, true)
   with_server(() => {
-    _ = start_at_den()
+    _ = start_game(["ann", "bo"])
     if is_second_round {
       skip_to_race()
       _ = receive_until("ann", "Round 2 of 3: post")
@@ -925,7 +931,7 @@ test "a robot or an absent player can be given chips, which count towards the tu
 test "a gift counts towards who wins, and the next game starts afresh" with scenarios {
   set_time_limit(120s)
   with_server(() => {
-    _ = start_at_den()
+    _ = start_game(["ann", "bo"])
     for round in 1..=3 {
       if round > 1 { _ = receive_until("ann", "Round {round} of 3: post") }
       if round == 3 { _ = send("ann", "give 1 to bo") }
@@ -946,7 +952,8 @@ test "a gift counts towards who wins, and the next game starts afresh" with scen
 
 test "a connection that has lost its seat can't give that seat's chips" with scenarios {
   with_server(() => {
-    (anns_line, bos_line) = start_at_den()
+    party = start_game(["ann", "bo"])
+    (anns_line, bos_line) = (party.ways_back["ann"], party.ways_back["bo"])
     _ = send("ann2", anns_line)
     _ = send("bo", "leave")
     for name in ["ann", "bo"] {
@@ -960,20 +967,21 @@ test "a connection that has lost its seat can't give that seat's chips" with sce
 
 test "a gift that arrives with the last bundle can't use the same chips" with scenarios {
   with_server(() => {
-    lap = start_hunt([("ann", 50), ("bo", 50), ("cy", 50)])
-    for name in lap + [lap[2], lap[1]] { _ = send(name, "pass") }
-    _ = send(lap[0], "buy a {lap[1]}")
-    lines: List<Text> = ["submit", "give 451 to {lap[2]}"]
-    replies = simulate(only: [], () => tasks.map_index(2, i => send(lap[i], lines[i])))
+    party = start_game(["ann", "bo", "cy"])
+    turns = party.open_hunt(List.filled(3, prices(50, 50)))
+    for name in turns[..5] { _ = send(name, "pass") }
+    _ = send(turns[0], "buy a {turns[1]}")
+    lines: List<Text> = ["submit", "give 451 to {turns[2]}"]
+    replies = simulate(only: [], () => tasks.map_index(2, i => send(turns[i], lines[i])))
     expect replies[1].contains(gifts_wait) != replies[1].contains("spare 450 chips.")
-    seen = receive(lap[2])
+    seen = receive(turns[2])
     expect seen.contains("places a bundle") and not seen.contains(" gives ")
   })
 }
 
 test "a gift that arrives with the last ready is on the board, or else refused" with scenarios {
   with_server(() => {
-    _ = start_at_den()
+    _ = start_game(["ann", "bo"])
     _ = send("ann", "{prices(30, 40)}\nready")
     _ = send("bo", prices(30, 40))
     lines = [("ann", "give 500 to bo"), ("bo", "ready")]
@@ -988,7 +996,7 @@ test "a gift that arrives with the last ready is on the board, or else refused" 
 test "players who all give at once each make three gifts, and no chip is lost" with scenarios {
   with_server(() => {
     names = ["ann", "bo", "cy"]
-    start_game(names)
+    _ = start_game(names)
     _ = simulate(only: [], () => {
       tasks.map_index(3, i => send(names[i], "give {i + 1} to {names[(i + 1) % 3]}\n".repeat(5)))
     })
@@ -1001,7 +1009,7 @@ test "players who all give at once each make three gifts, and no chip is lost" w
 
 test "a bookmaker can't give away their chips to get out of their prices" with scenarios {
   with_server(() => {
-    start_game(["ann", "bo", "cy"])
+    _ = start_game(["ann", "bo", "cy"])
     for (name, bid) in [("ann", 10), ("bo", 70), ("cy", 45)] {
       _ = send(name, "{prices(bid, bid + 10)}\nready")
     }
@@ -1020,10 +1028,9 @@ test "a bookmaker can't give away their chips to get out of their prices" with s
 test "gifts wait through every turn of a hunt, and those refusals don't count" with scenarios {
   gifts_in_pricing = each(0, 3)
   with_server(() => {
-    _ = start_at_den()
-    _ = send("ann", "{"give 1 to bo\n".repeat(gifts_in_pricing)}{prices(30, 40)}\nready")
-    board = send("bo", "{prices(30, 40)}\nready")
-    for hunter in line_after("Turns: ", board).trim_suffix(".").split_text(", ") {
+    party = start_game(["ann", "bo"])
+    _ = send("ann", "give 1 to bo\n".repeat(gifts_in_pricing))
+    for hunter in party.open_hunt([prices(30, 40), prices(30, 40)]) {
       for name in ["ann", "bo"] { _ = receive(name) }
       for amount in [1, 501] { expect send("ann", "give {amount} to bo") == gifts_wait }
       expect send("ann", "give 0 to bo") == "! Write it like this: give 50 to ann.\n"
@@ -1044,7 +1051,7 @@ const no_more_gifts = "! There are no more gifts in this game.\n"
 test "a gift in the last pricing decides the game, and no later one can" with scenarios {
   set_time_limit(120s)
   with_server(() => {
-    _ = start_at_den()
+    _ = start_game(["ann", "bo"])
     for round in [2, 3] {
       skip_to_race()
       _ = receive_until("ann", "Round {round} of 3: post")
@@ -1172,7 +1179,7 @@ test "three connections at once can use up a table's limit, which costs a fourth
 
 test "look counts one chip, and so does what a returning player is shown" with scenarios {
   with_server(() => {
-    (anns_line, _) = start_at_den()
+    anns_line = start_game(["ann", "bo"]).ways_back["ann"]
     expect send("ann", "give 499 to bo\nlook").contains("\nYou have 1 chip. ")
     close("ann")
     expect send("ann", anns_line).contains("\nYou have 1 chip. ")
@@ -1182,7 +1189,7 @@ test "look counts one chip, and so does what a returning player is shown" with s
 
 test "a line's later price for a claim stands, and one bad price refuses the line" with scenarios {
   with_server(() => {
-    start_game(["ann", "bo"])
+    _ = start_game(["ann", "bo"])
     sheet = send("ann", "price A 10 20 A 70 80")
     expect line_after("  A  ", sheet).words().list().last_items(2) == ["70", "80"]
     expect send("ann", "price A 1 2 B 30 41")
@@ -1193,11 +1200,9 @@ test "a line's later price for a claim stands, and one bad price refuses the lin
 
 test "a bundle that only breaks even is a gamble, and earns no bonus" with scenarios {
   with_server(() => {
-    start_game(["ann", "bo", "cy"])
-    _ = send("bo", "{prices_with_a(30, 40)}\nready")
-    _ = send("cy", "{prices_with_a(40, 50)}\nready")
-    turns = line_after("Turns: ", send("ann", "{prices(45, 55)}\nready"))
-    pass_until_turn_of("ann", turns.split_text(", ").list()[..3].map(name => Text(name)))
+    party = start_game(["ann", "bo", "cy"])
+    turns = party.open_hunt([prices(45, 55), prices_with_a(30, 40), prices_with_a(40, 50)])
+    pass_until_turn_of("ann", turns)
     expect send("ann", "buy A from bo\nsell A to cy\nsubmit")
       .contains("\nA gamble. It only breaks even if they finish ")
     expect line_after("  ann ", send("ann", "look")).words().first() == "500"
@@ -1207,12 +1212,11 @@ test "a bundle that only breaks even is a gamble, and earns no bonus" with scena
 
 test "a player with no chips can't gamble, but can place a sure thing" with scenarios {
   with_server(() => {
-    start_game(["ann", "bo", "cy"])
+    party = start_game(["ann", "bo", "cy"])
     _ = send("ann", "give 500 to bo")
     expect send("bo", "look").contains("You have 1000 chips.")
-    _ = send("bo", "{prices_with_a(10, 20)}\nready")
-    _ = send("cy", "{prices_with_a(70, 80)}\nready")
-    expect send("ann", "{prices(45, 55)}\nready").contains("Turns: ann, ")
+    turns = party.open_hunt([prices(45, 55), prices_with_a(10, 20), prices_with_a(70, 80)])
+    expect turns[0] == "ann"
 
     _ = send("ann", "buy A from bo")
     expect send("ann", "submit").starts_with("! ann couldn't pay: they'd be down 20 in all")
@@ -1223,9 +1227,9 @@ test "a player with no chips can't gamble, but can place a sure thing" with scen
 
 test "a slip is kept after a pass, but not into the next round" with scenarios {
   with_server(() => {
-    start_game(["ann", "bo"])
+    party = start_game(["ann", "bo"])
     _ = send("ann", "give 1 to bo")
-    for name in ["ann", "bo"] { _ = send(name, "{prices(45, 55)}\nready") }
+    expect party.open_hunt([prices(45, 55), prices(45, 55)]) == ["ann", "bo", "bo", "ann"]
     _ = send("ann", "buy 2 A from bo\npass")
     _ = send("bo", "sell B to ann\npass\npass")
     expect send("ann", "submit").contains("ann places a bundle:\n  buy 2 A from bo at 55  (")
@@ -1240,14 +1244,16 @@ test "a slip is kept after a pass, but not into the next round" with scenarios {
 
 test "a bookmaker's earlier bets can use up the cover for their prices" with scenarios {
   with_server(() => {
-    start_game(["ann", "bo", "cy", "di"])
+    party = start_game(["ann", "bo", "cy", "di"])
     _ = send("ann", "give 1 to cy")
-    for (name, bid, ask) in [("ann", 10, 20), ("bo", 70, 80), ("cy", 45, 55), ("di", 0, 0)] {
-      _ = send(name, "{prices_with_a(bid, ask)}\nready")
-    }
-
+    turns = party.open_hunt([
+      prices_with_a(10, 20),
+      prices_with_a(70, 80),
+      prices(45, 55),
+      prices_with_a(0, 0),
+    ])
     expect send("ann", "sell 3 A to di\nsubmit").contains("ann places a bundle")
-    for name in ["bo", "di", "bo"] { _ = send(name, "pass") }  // They hunt in either order.
+    pass_until_turn_of("cy", turns[1..])
     _ = send("cy", "buy 3 A from ann\nsell 3 A to bo")
     expect send("cy", "submit").starts_with("! ann couldn't pay: they'd be down 540 in all")
     expect send("cy", "clear\nbuy 2 A from ann\nsell 2 A to bo\nsubmit")

@@ -55,37 +55,33 @@ pub fn prices(bid: Int, ask: Int) -> Text {
 // Prices claim A, and the others at 45 and 55.
 pub fn prices_with_a(bid: Int, ask: Int) -> Text { "{prices(45, 55)} a {bid} {ask}" }
 
-pub fn start_game(names: [Str]) {
-  for name in names { _ = send(name, "join {name}") }
+// The people in a game, by seat. Each is on the connection that has their name.
+pub data Party { names: List<Text>, ways_back: Map<Text, Text> }
+
+// Seats the people at table den and starts their game. Nothing is left for them to read.
+pub fn start_game(names: [Str]) -> Party {
+  var ways_back = Map<Text, Text>()
+  for name in names { ways_back[name] = way_back(send(name, "join {name} den")) }
   _ = send(names[0], "start")
-  for name in names { _ = receive(name) }
+  for name in names[1..] { _ = receive(name) }
+  Party { names: ways_back.keys(), ways_back }
 }
 
-// Starts a game for Ann and Bo at table den, and returns the lines that they'd rejoin with.
-pub fn start_at_den() -> (Text, Text) {
-  lines = (way_back(send("ann", "join ann den")), way_back(send("bo", "join bo den")))
-  _ = send("ann", "start")
-  _ = receive("bo")
-  lines
+// Has each seat send its line of prices and get ready. Returns the hunt's turns, with nothing left
+// for anyone to read.
+pub fn Party.open_hunt(self, price_lines: [Text]) -> List<Text> {
+  var seen = Text()
+  for seat, name in @names { seen = send(name, "{price_lines[seat]}\nready") }
+  for name in @names { _ = receive(name) }
+  line_after("Turns: ", seen).trim_suffix(".").split_text(", ").map(name => Text(name))
 }
 
-// Starts a game in which each player prices every claim alike, and returns the order of the first
-// lap of turns.
-pub fn start_hunt(bookmakers: [(Str, Int)]) -> List<Text> {
-  start_game(bookmakers.map(((name, _)) => name))
-  for (name, price) in bookmakers[1..] { _ = send(name, "{prices(price, price)}\nready") }
-  (last, price) = bookmakers[0]
-  turns = line_after("Turns: ", send(last, "{prices(price, price)}\nready")).trim_suffix(".")
-  for (name, _) in bookmakers { _ = receive(name) }
-  turns.split_text(", ").list()[..bookmakers.size].map(name => Text(name))
-}
-
-pub fn pass_until_turn_of(name: Str, lap: [Text]) {
-  for other in lap[..lap.find_where(each => each == name) else panic("no such player")] {
+pub fn pass_until_turn_of(name: Str, turns: [Text]) {
+  for other in turns[..turns.find_where(each => each == name) else panic("no such player")] {
     _ = send(other, "pass")
   }
 
-  for each in lap { _ = receive(each) }
+  for each in Set.of(turns) { _ = receive(each) }
 }
 
 // Has Ann and Bo pass all of their turns. A pass out of turn is refused.
