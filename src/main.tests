@@ -7,9 +7,8 @@ import tasks
 import server/scenarios { checkpoint, close, send_sigterm, wait, write_bytes, write_bytes_until }
 import ./manual
 import ./scenes/helpers {
-  ann_leaves, greeting, line_after, masked, pass_every_turn, pass_until_turn_of, prices,
-  prices_with_a, receive, receive_at, receive_until, send, skip_to_race, skip_to_race_with_bet,
-  start_game, wait_until, way_back,
+  ann_leaves, greeting, line_after, masked, pass_turns, pass_until_turn_of, prices, prices_with_a,
+  receive, receive_at, receive_until, send, start_game, wait_until, way_back,
 }
 
 fn with_server(scenario: fn()) {
@@ -393,7 +392,7 @@ fn with_buggy_server(panics: Int = 1, scenario: fn()) {
 test "a panic at a deadline calls off that game alone" with scenarios, Bug = Switch {} {
   with_buggy_server(() => {
     turns = start_game(["ann", "bo"]).open_hunt([prices(50, 50), prices(50, 50)])
-    for name in turns[..3] { _ = send(name, "pass") }
+    pass_turns(turns[..3])
     _ = send("cy", "join cy\nrobots 1\nstart")
     for name in ["ann", "bo"] { _ = receive(name) }
 
@@ -419,7 +418,7 @@ test "a panic at a deadline calls off that game alone" with scenarios, Bug = Swi
 test "a panic in a move costs only its sender's connection" with scenarios, Bug = Switch {} {
   with_buggy_server(() => {
     turns = start_game(["ann", "bo"]).open_hunt([prices(50, 50), prices(50, 50)])
-    for name in turns[..3] { _ = send(name, "pass") }
+    pass_turns(turns[..3])
     for name in ["ann", "bo"] { _ = receive(name) }
 
     Bug.turn(on: true)
@@ -750,15 +749,12 @@ test "a game's end frees a held seat, and the others' keys last" with scenarios 
   with_server(() => {
     party = start_game(["ann", "bo"])
     (anns_line, bos_line) = (party.ways_back["ann"], party.ways_back["bo"])
-    for round in 1..=3 {
-      if round > 1 { _ = receive_until("bo", "Round {round} of 3: post") }
-      for name in ["ann", "bo"] { _ = send(name, "{prices(40, 40)}\nready") }
-      if round == 3 { _ = send("ann", "buy a bo") }
-      for _ in 0..3 {
-        for name in ["ann", "bo"] { _ = send(name, "submit\npass") }
-      }
+    for round in [2, 3] {
+      party.play_to_race()
+      _ = receive_until("bo", "Round {round} of 3: post")
     }
 
+    party.play_to_race(hunter: "ann", trade: "buy a bo")
     expect send("ann", "look").ends_with("The race is on.\n")
     close("ann")
     seen = receive_until("bo", "play again")
@@ -821,9 +817,10 @@ const gifts_wait = "! Gifts have to wait until the betting is over.\n"
 
 test "three gifts last until the next pricing, even for someone who rejoins" with scenarios {
   with_server(() => {
-    anns_line = start_game(["ann", "bo"]).ways_back["ann"]
+    party = start_game(["ann", "bo"])
+    anns_line = party.ways_back["ann"]
     _ = send("ann", "give 10 to bo\ngive 10 to bo")
-    skip_to_race()
+    party.play_to_race()
     expect send("ann", "give 10 to bo\ngive 10 to bo")
       .ends_with("ann has 470, and bo has 530.\n{out_of_gifts}")
 
@@ -868,8 +865,8 @@ test "a gift isn't counted as a bet, however the race ends" with scenarios {
     seed += 1
     with Random = FakeRandom { seed } {
       with_server(() => {
-        _ = start_game(["ann", "bo"])
-        skip_to_race_with_bet()
+        party = start_game(["ann", "bo"])
+        party.play_to_race(hunter: "bo", trade: "buy 2 a ann")
         expect send("ann", "give 50 to bo\nbets").ends_with("Worst case: -120. Best case: +80.\n")
         seen = receive_until("ann", "They finish")
         is_true = seen.contains("  A  TRUE")
@@ -884,13 +881,13 @@ test "a gift isn't counted as a bet, however the race ends" with scenarios {
 test "chips that a bet could lose can't be given until it's settled" with scenarios {
   is_second_round = each(false, true)
   with_server(() => {
-    _ = start_game(["ann", "bo"])
+    party = start_game(["ann", "bo"])
     if is_second_round {
-      skip_to_race()
+      party.play_to_race()
       _ = receive_until("ann", "Round 2 of 3: post")
     }
 
-    skip_to_race_with_bet()
+    party.play_to_race(hunter: "bo", trade: "buy 2 a ann")
     expect send("ann", "give 501 to bo") == "! You only have 500 chips.\n"
     expect send("ann", "give 381 to bo")
       == "! Your bets could lose 120, so you can only spare 380 chips.\n"
@@ -931,11 +928,11 @@ test "a robot or an absent player can be given chips, which count towards the tu
 test "a gift counts towards who wins, and the next game starts afresh" with scenarios {
   set_time_limit(120s)
   with_server(() => {
-    _ = start_game(["ann", "bo"])
+    party = start_game(["ann", "bo"])
     for round in 1..=3 {
       if round > 1 { _ = receive_until("ann", "Round {round} of 3: post") }
       if round == 3 { _ = send("ann", "give 1 to bo") }
-      skip_to_race()
+      party.play_to_race()
     }
 
     seen = receive_until("ann", "play again")
@@ -969,7 +966,7 @@ test "a gift that arrives with the last bundle can't use the same chips" with sc
   with_server(() => {
     party = start_game(["ann", "bo", "cy"])
     turns = party.open_hunt(List.filled(3, prices(50, 50)))
-    for name in turns[..5] { _ = send(name, "pass") }
+    pass_turns(turns[..5])
     _ = send(turns[0], "buy a {turns[1]}")
     lines: List<Text> = ["submit", "give 451 to {turns[2]}"]
     replies = simulate(only: [], () => tasks.map_index(2, i => send(turns[i], lines[i])))
@@ -1009,14 +1006,9 @@ test "players who all give at once each make three gifts, and no chip is lost" w
 
 test "a bookmaker can't give away their chips to get out of their prices" with scenarios {
   with_server(() => {
-    _ = start_game(["ann", "bo", "cy"])
-    for (name, bid) in [("ann", 10), ("bo", 70), ("cy", 45)] {
-      _ = send(name, "{prices(bid, bid + 10)}\nready")
-    }
-
-    pass_every_turn()  // It stops at Cy's.
+    party = start_game(["ann", "bo", "cy"])
+    pass_until_turn_of("cy", party.open_hunt([prices(10, 20), prices(70, 80), prices(45, 55)]))
     _ = send("cy", "buy 3 A from ann\nsell 3 A to bo")
-    for name in ["ann", "bo"] { _ = receive(name) }
 
     expect send("ann", "give 500 to bo") == gifts_wait
     expect receive("bo") == "" and receive("cy") == ""
@@ -1051,16 +1043,16 @@ const no_more_gifts = "! There are no more gifts in this game.\n"
 test "a gift in the last pricing decides the game, and no later one can" with scenarios {
   set_time_limit(120s)
   with_server(() => {
-    _ = start_game(["ann", "bo"])
+    party = start_game(["ann", "bo"])
     for round in [2, 3] {
-      skip_to_race()
+      party.play_to_race()
       _ = receive_until("ann", "Round {round} of 3: post")
     }
 
     expect send("ann", "{prices(40, 40)}\nready\ngive 1 to bo").ends_with("and bo has 501.\n")
     _ = send("bo", "{prices(40, 40)}\nready")
     in_hunt = send("bo", "give 1 to ann")
-    pass_every_turn()
+    pass_turns(["ann", "bo", "bo", "ann"])
     _ = receive_until("bo", "After 2 rolls")
     expect send("bo", "give 1 to ann") == no_more_gifts and in_hunt == no_more_gifts
     expect send("bo", "give 1 to bo") == "! You can't give chips to yourself.\n"

@@ -76,32 +76,28 @@ pub fn Party.open_hunt(self, price_lines: [Text]) -> List<Text> {
   line_after("Turns: ", seen).trim_suffix(".").split_text(", ").map(name => Text(name))
 }
 
-pub fn pass_until_turn_of(name: Str, turns: [Text]) {
-  for other in turns[..turns.find_where(each => each == name) else panic("no such player")] {
-    _ = send(other, "pass")
-  }
+// Passes these turns, in order.
+pub fn pass_turns(turns: [Text]) {
+  for name in turns { expect send(name, "pass").contains("{name} passes.\n") }
+}
 
+// Passes the turns that come before this player's next one. Nothing is left for anyone to read.
+pub fn pass_until_turn_of(name: Str, turns: [Text]) {
+  pass_turns(turns[..turns.find_where(each => each == name) else panic("{name} has no turn")])
   for each in Set.of(turns) { _ = receive(each) }
 }
 
-// Has Ann and Bo pass all of their turns. A pass out of turn is refused.
-pub fn pass_every_turn() {
-  for _ in 0..3 {
-    for name in ["ann", "bo"] { _ = send(name, "pass") }
+// Goes from the pricing to the race, with every price at 30 and 40. The only bet is the hunter's
+// trade, if there is one. Nothing is left for anyone to read.
+pub fn Party.play_to_race(self, hunter: Str = "", trade: Str = "") {
+  turns = @open_hunt(List.filled(@names.size, prices(30, 40)))
+  if turns.find_where(name => name == hunter) is some(at) {
+    pass_turns(turns[..at])
+    expect send(hunter, "{trade}\nsubmit").contains("{hunter} places a bundle")
+    pass_turns(turns[at + 1..])
+  } else {
+    pass_turns(turns)
   }
-}
 
-// Takes Ann and Bo from the pricing to the race, with no bets.
-pub fn skip_to_race() {
-  for name in ["ann", "bo"] { _ = send(name, "{prices(40, 40)}\nready") }
-  pass_every_turn()
-}
-
-// Takes Ann and Bo from the pricing to the race, with Bo buying 2 A from Ann at 40.
-pub fn skip_to_race_with_bet() {
-  for name in ["ann", "bo"] { _ = send(name, "{prices(30, 40)}\nready") }
-  _ = send("ann", "pass")
-  _ = send("bo", "buy 2 a ann\nsubmit")
-  pass_every_turn()
-  for name in ["ann", "bo"] { _ = receive(name) }
+  for name in @names { _ = receive(name) }
 }
