@@ -925,28 +925,6 @@ test "a robot or an absent player can be given chips, which count towards the tu
   })
 }
 
-test "a gift counts towards who wins, and the next game starts afresh" with scenarios {
-  set_time_limit(120s)
-  with_server(() => {
-    party = start_game(["ann", "bo"])
-    for round in 1..=3 {
-      if round > 1 { _ = receive_until("ann", "Round {round} of 3: post") }
-      if round == 3 { _ = send("ann", "give 1 to bo") }
-      party.play_to_race()
-    }
-
-    seen = receive_until("ann", "play again")
-    expect result_of("ann", seen) == "0 499" and result_of("bo", seen) == "0 501"
-    expect seen.contains("\nbo wins with 501 chips!\n")
-
-    expect send("ann", "give 1 to bo") == "! The game hasn't started. Type start.\n"
-    expect send("ann", "start\n{"give 1 to bo\n".repeat(4)}")
-      .ends_with("ann has 497, and bo has 503.\n{out_of_gifts}")
-    expect send("bo", "give 1 to ann\n".repeat(4))
-      .ends_with("bo has 500, and ann has 500.\n{out_of_gifts}")
-  })
-}
-
 test "a connection that has lost its seat can't give that seat's chips" with scenarios {
   with_server(() => {
     party = start_game(["ann", "bo"])
@@ -1040,8 +1018,11 @@ test "gifts wait through every turn of a hunt, and those refusals don't count" w
 
 const no_more_gifts = "! There are no more gifts in this game.\n"
 
-test "a gift in the last pricing decides the game, and no later one can" with scenarios {
+test "a gift in the last pricing decides the game, no later one can, and the next starts afresh"
+    with scenarios {
   set_time_limit(120s)
+  ready = "{prices(40, 40)}\nready"
+  anns_lines = each("give 1 to bo\n{ready}", "{ready}\ngive 1 to bo")
   with_server(() => {
     party = start_game(["ann", "bo"])
     for round in [2, 3] {
@@ -1049,8 +1030,8 @@ test "a gift in the last pricing decides the game, and no later one can" with sc
       _ = receive_until("ann", "Round {round} of 3: post")
     }
 
-    expect send("ann", "{prices(40, 40)}\nready\ngive 1 to bo").ends_with("and bo has 501.\n")
-    _ = send("bo", "{prices(40, 40)}\nready")
+    expect send("ann", anns_lines).contains("ann has 499, and bo has 501.\n")
+    _ = send("bo", ready)
     in_hunt = send("bo", "give 1 to ann")
     pass_turns(["ann", "bo", "bo", "ann"])
     _ = receive_until("bo", "After 2 rolls")
@@ -1058,8 +1039,15 @@ test "a gift in the last pricing decides the game, and no later one can" with sc
     expect send("bo", "give 1 to bo") == "! You can't give chips to yourself.\n"
 
     seen = receive_until("ann", "play again")
+    expect result_of("ann", seen) == "0 499" and result_of("bo", seen) == "0 501"
     expect not seen.contains("bo gives") and seen.contains("\nbo wins with 501 chips!\n")
+
+    expect send("ann", "give 1 to bo") == "! The game hasn't started. Type start.\n"
     expect send("bo", "start\ngive 1 to ann").ends_with("bo has 499, and ann has 501.\n")
+    expect send("ann", "give 1 to bo\n".repeat(4))
+      .ends_with("ann has 498, and bo has 502.\n{out_of_gifts}")
+    expect send("bo", "give 1 to ann\n".repeat(3))
+      .ends_with("bo has 500, and ann has 500.\n{out_of_gifts}")
   })
 }
 
