@@ -474,12 +474,16 @@ test "a stranger's flood of lines can't get a player dropped for falling behind"
   })
 }
 
-test "a panic as a connection closes doesn't leave its seat taken" with scenarios, Bug = Switch {} {
+test "a panic as a hold runs out doesn't leave its seat taken" with scenarios, Bug = Switch {} {
   with_buggy_server(() => {
     _ = start_game(["ann", "bo"])
+    since = checkpoint()
     Bug.turn(on: true)
     close("bo")
-    wait(91s)
+    wait(89s)
+    expect not since.was_logged("the game at table")
+    wait(2s)
+    expect since.was_logged("the game at table")
     Bug.turn(on: false)
     close("ann")
     wait(1h)
