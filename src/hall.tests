@@ -1,27 +1,39 @@
 import random
 
+// Starts a game against a robot. Returns its client and their key.
+fn Hall.start_solo(edit self, edit tx: Tx, table_name: Name) -> (ClientId, Text) {
+  client = @connect()
+  @join(edit tx, client, "ann", table_name)
+  for move in [Move.robots(1), :start] { @play(edit tx, client, move) }
+  (client, key_in(@take_outbox(client).text))
+}
+
+fn key_in(text: Str) -> Text {
+  line = text.lines().first_where(each => each.contains("rejoin")) else panic("no key in {text}")
+  line.last_bytes(12)
+}
+
+// Starts a game against a robot and drops it. Returns whether its table is kept.
+fn Hall.is_dropped_game_kept(edit self, edit tx: Tx, table_name: Name) -> Bool {
+  (client, _) = @start_solo(edit tx, table_name)
+  @disconnect(edit tx, client, :cut_off)
+  @rooms.has(table_name)
+}
+
 test "a game that's called off leaves its players seated, and other tables playing" {
   var state = Hall {}, tx = Tx.for_test()
-  for table_name in ["one", "two"] {
-    client = state.connect()
-    state.join(edit tx, client, "ann", table_name)
-    for move in [Move.robots(1), :start] { state.play(edit tx, client, move) }
-    _ = state.take_outbox(client)
-  }
+  (first, _) = state.start_solo(edit tx, "one")
+  (second, _) = state.start_solo(edit tx, "two")
 
   state.call_off(edit tx, "one")
-  expect state.take_outbox(0).text.contains("called off. Sorry.\nAt table one: ann, aesop.\n")
-  expect not state.has_output(1)
+  expect state.take_outbox(first).text.contains("called off. Sorry.\nAt table one: ann, aesop.\n")
+  expect not state.has_output(second)
   expect state.due_tables(Clock.monotonic() + 1h) == ["two"]
 }
 
 test "a table that isn't due, or has closed, is left alone" {
   var state = Hall {}, tx = Tx.for_test()
-  client = state.connect()
-  state.join(edit tx, client, "ann", "den")
-  for move in [Move.robots(1), :start] { state.play(edit tx, client, move) }
-  _ = state.take_outbox(client)
-
+  (client, _) = state.start_solo(edit tx, "den")
   state.advance(edit tx, "den")
   expect not state.has_output(client)
 
@@ -41,19 +53,6 @@ test "an outbox holds 64 KB, and then only a goodbye" {
   for text in [full, "y", "z"] { state.tell(edit tx, client, text) }
   expect state.take_outbox(client)
     == Outbox { text: "{full}You fell too far behind. Goodbye.\n", is_last: true }
-}
-
-// Starts a game against a robot. Returns its client and their key.
-fn Hall.start_solo(edit self, edit tx: Tx, table_name: Name) -> (ClientId, Text) {
-  client = @connect()
-  @join(edit tx, client, "ann", table_name)
-  for move in [Move.robots(1), :start] { @play(edit tx, client, move) }
-  (client, key_in(@take_outbox(client).text))
-}
-
-fn key_in(text: Str) -> Text {
-  line = text.lines().first_where(each => each.contains("rejoin")) else panic("no key in {text}")
-  line.last_bytes(12)
 }
 
 test "a table closes if its game is called off while everyone is held" {
@@ -80,13 +79,6 @@ test "a hold and a deadline that are noticed together take effect in their own o
   seen = state.take_outbox(bo).text
   expect seen.contains("ann leaves the table.") and seen.contains("the hunt")
   expect seen.starts_with("\n== Round 1 of 3: the hunt") == is_held_to_the_end
-}
-
-// Starts a game against a robot and drops it. Returns whether its table is kept.
-fn Hall.is_dropped_game_kept(edit self, edit tx: Tx, table_name: Name) -> Bool {
-  (client, _) = @start_solo(edit tx, table_name)
-  @disconnect(edit tx, client, :cut_off)
-  @rooms.has(table_name)
 }
 
 test "1,000 tables are kept with nobody connected, and a further one closes at once" {

@@ -19,6 +19,10 @@ ROUNDS = int(sys.argv[1]) if len(sys.argv) > 1 else 1
 ORDERS = list(itertools.permutations(["tortoise", "hare", "fox", "badger", "duck"]))
 NAMES = [f"p{seat}" for seat in range(6)]
 LETTERS = "ABCDE"
+# The kinds of answer that every run has to meet. Only the third round can be too late for a gift.
+BUNDLE_ANSWERS = {"A SURE THING", "A gamble", "refused"}
+GIFT_ANSWERS = {"gift", "gift in a hunt", "fourth gift", "too few chips", "at stake"}
+EXPECTED_ANSWERS = BUNDLE_ANSWERS | GIFT_ANSWERS | ({"too late"} if ROUNDS == 3 else set())
 answers = collections.Counter()
 
 
@@ -264,7 +268,7 @@ async def main():
         server.terminate()
         code = await server.wait()
     assert code == 0, f"the server exited with {code}"
-    assert len(answers) == 8 + (ROUNDS == 3), f"some kind of answer was never tried: {answers}"
+    assert set(answers) == EXPECTED_ANSWERS, f"missing or extra: {EXPECTED_ANSWERS ^ set(answers)}"
     print(dict(answers))
 
 
