@@ -10,16 +10,20 @@ const max_outbox_size = 64 << 10  // A client that falls further behind than thi
 const max_unattended = 1000
 const output_added = tasks.Notify.new()
 
-// A client's limit on `join` and `robots`, at all tables together. It's well under a table's own,
-// so that one client can't use that up and keep the others from sitting down.
-const seating_pace = BucketLimit { n: 1, per: 2s, burst: 10 }
+// A connection's limit on `join` and `robots`, at all tables together. It's well under the room's
+// `table_seating_pace`, so that one connection can't use that up and keep others from sitting down.
+const connection_seating_pace = BucketLimit { n: 1, per: 2s, burst: 10 }
 
 pub shared port Shared = SharedState<Hall>
 
 // If `is_last` is set, the connection ends once the text is sent.
 pub data Outbox { text: Text = "", is_last: Bool = false }
 
-data Client { seating_changes: Bucket, outbox: Outbox = Outbox {}, table_name: Name? = none }
+data Client {
+  connection_allowance: Bucket,  // the seat changes that it has left
+  outbox: Outbox = Outbox {},
+  table_name: Name? = none,
+}
 
 // Whether a client asked to go, by `leave` or `quit`.
 pub type Parting = chosen | cut_off
@@ -46,7 +50,10 @@ pub fn output_for(client: ClientId) -> tasks.Notify { output_added.derive(client
 pub fn Hall.connect(edit self) -> ClientId {
   client = @next_client
   @next_client += 1
-  @clients.put(client, Client { seating_changes: Bucket.full(seating_pace, Clock.monotonic()) })
+  @clients.put(client, Client {
+    connection_allowance: Bucket.full(connection_seating_pace, Clock.monotonic()),
+  })
+
   client
 }
 
@@ -76,7 +83,7 @@ pub fn Hall.take_outbox(edit self, client: ClientId) -> Outbox {
 
 pub fn Hall.join(edit self, edit tx: Tx, client: ClientId, name: Name, table_name: Name) {
   @assign_table(client, table_name)
-  @count_seating_change(client)
+  @spend_connection_allowance(client)
   @rooms.get_or_insert(table_name, Room(table_name)).join(client, name)
   @deliver(edit tx, table_name)
 }
@@ -105,7 +112,10 @@ pub fn Hall.leave(edit self, edit tx: Tx, client: ClientId) {
 
 pub fn Hall.play(edit self, edit tx: Tx, client: ClientId, move: Move) {
   table_name = @table_of(client)
-  if move is :robots(_) { @count_seating_change(client) }
+
+  // This is the only move that changes the seats, so it counts as a `join` does. The room keeps the
+  // table's limit, but a connection's is kept here, since it covers every table.
+  if move is :robots(_) { @spend_connection_allowance(client) }
   @rooms.at_to_edit(table_name).play(client, move)
   @deliver(edit tx, table_name)
 }
@@ -148,9 +158,9 @@ fn Hall.assign_table(edit self, client: ClientId, table_name: Name) fails Refuse
 }
 
 // If the table then refuses the line, this is dropped with the rest of the draft.
-fn Hall.count_seating_change(edit self, client: ClientId) fails Refused {
-  edit changes = @clients.at_to_edit(client).seating_changes
-  if changes.try_take(seating_pace, Clock.monotonic()) is :wait(_) {
+fn Hall.spend_connection_allowance(edit self, client: ClientId) fails Refused {
+  edit allowance = @clients.at_to_edit(client).connection_allowance
+  if allowance.try_take(connection_seating_pace, Clock.monotonic()) is :wait(_) {
     fail Refused { reason: "You're changing seats too fast. Try again soon." }
   }
 }

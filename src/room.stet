@@ -38,7 +38,7 @@ fn Player.is_person(self) -> Bool { @occupant is :person(_) | :held(_) }
 
 pub type Room {
   name: Name,
-  seating_changes: Bucket,
+  table_allowance: Bucket,     // the seat changes that it has left
   players: List<Player> = [],  // by seat
   game: Game? = none,
   deadline: MonotonicTime? = none,    // when the game moves on by itself
@@ -74,7 +74,7 @@ pub type Room {
   }
 
 pub fn Room.new(name: Name) -> Room {
-  Room { name, seating_changes: Bucket.full(seating_pace, Clock.monotonic()) }
+  Room { name, table_allowance: Bucket.full(table_seating_pace, Clock.monotonic()) }
 }
 
 // If this fails, the caller has to discard the room's changes.

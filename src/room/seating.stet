@@ -3,10 +3,11 @@ part of room
 
 const max_seats = 6
 
-// Everyone at a table is told when its seating changes, so without a limit someone with many
-// connections could send the others more than they can read. Leaving needs none, since it takes a
-// join to leave again.
-const seating_pace = BucketLimit { n: 1, per: 1s, burst: 30 }
+// A table's limit on `join` and `robots`, from all connections together. Everyone there is told of
+// each, so without it someone with many connections could send the others more than they can read.
+// Leaving needs no limit, since it takes a join to leave again. Each connection also has a smaller
+// limit of its own, the hall's `connection_seating_pace`, which is checked first.
+const table_seating_pace = BucketLimit { n: 1, per: 1s, burst: 30 }
 
 pub fn Room.join(edit self, client: ClientId, name: Name) fails Refused {
   // A newcomer gets a new seat, and nobody else's.
@@ -25,7 +26,7 @@ pub fn Room.join(edit self, client: ClientId, name: Name) fails Refused {
   }
 
   if @names().has(name) { fail Refused { reason: "That name is taken at this table." } }
-  @count_seating_change()
+  @spend_table_allowance()
   key = SeatKey()
   @players.push(Player(name, :person(client), key))
   @announce("{name} sits down. {@seating()}")
@@ -70,15 +71,15 @@ fn Room.seat_robots(edit self, count: Int) fails Refused {
     fail Refused { reason: "There's only room for {free_seats.with_noun("robot", "robots")}." }
   }
 
-  @count_seating_change()
+  @spend_table_allowance()
   @players.retain(player => player.is_person())
   free_names = robot.names.filter(name => not @players.any(player => player.name == name))
   for name in free_names[..count] { @players.push(Player(name, :robot, key: none)) }
   @announce(@seating())
 }
 
-fn Room.count_seating_change(edit self) fails Refused {
-  if @seating_changes.try_take(seating_pace, Clock.monotonic()) is :wait(_) {
+fn Room.spend_table_allowance(edit self) fails Refused {
+  if @table_allowance.try_take(table_seating_pace, Clock.monotonic()) is :wait(_) {
     fail Refused { reason: "The seats at table {@name} are changing too fast. Try again soon." }
   }
 }
