@@ -126,28 +126,9 @@ pub fn Game.new(seat_count: Size, edit rng: Rng) -> Game {
 
 fn blank_sheets(seat_count: Size) -> Phase { :pricing(List.filled(seat_count, Sheet {})) }
 
-pub fn Game.post(edit self, seat: Seat, slot: Slot, quote: Quote) fails Refusal {
-  claim succeeds == (old @phase is :pricing(before) and not before[seat].is_ready)
-  claim if fails { self == old self }
-  claim if succeeds {
-    old @phase is :pricing(before)
-      and @phase is :pricing(after)
-      and is_same_apart_from(seat, before, after)
-      and not after[seat].is_ready
-      and every each in 0..hand_size {
-        after[seat].quotes[each]
-          == if each == slot { some(quote) } else { before[seat].quotes[each] }
-      }
-  }
-
-  @post_all(seat, [(slot, quote)])
-}
-
-// Posts one line's prices. If it names a card twice, the later price stands.
-pub fn Game.post_all(edit self, seat: Seat, quotes: [(Slot, Quote)]) fails Refusal {
-  claim if quotes.is_empty() {
-    succeeds and self == old self
-  } else if old @phase is :pricing(before) {
+// Posts some of a player's prices. If a card is named twice, the later price stands.
+pub fn Game.post(edit self, seat: Seat, quotes: [(Slot, Quote)]) fails Refusal {
+  claim if old @phase is :pricing(before) {
     if before[seat].is_ready {
       fails :already_ready and self == old self
     } else {
@@ -160,7 +141,6 @@ pub fn Game.post_all(edit self, seat: Seat, quotes: [(Slot, Quote)]) fails Refus
     fails :not_pricing and self == old self
   }
 
-  if quotes.is_empty() { return }
   edit sheet = @phase.open_sheet(seat)
   for (slot, quote) in quotes { sheet.quotes[slot] = quote }
 }

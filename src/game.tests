@@ -15,7 +15,7 @@ fn Game.hunt(self) -> Hunt {
 fn hunting_at(prices: [Price]) -> Game {
   var rng = random.new(1), game = Game(prices.size, edit rng)
   for seat, price in prices {
-    for slot in 0..hand_size { game.post(seat, slot, Quote { bid: price, ask: price }) }
+    for slot in 0..hand_size { game.post(seat, [(slot, Quote { bid: price, ask: price })]) }
   }
 
   game.open_market(edit rng)
@@ -25,17 +25,17 @@ fn hunting_at(prices: [Price]) -> Game {
 
 test "prices can change until all five are declared final" {
   var rng = random.new(1), game = Game(2, edit rng)
-  for slot in [0, 1, 2, 4] { game.post(0, slot, Quote { bid: 10, ask: 20 }) }
+  for slot in [0, 1, 2, 4] { game.post(0, [(slot, Quote { bid: 10, ask: 20 })]) }
   expect game.declare_ready(0) fails :unpriced(3)
-  game.post(0, 3, Quote { bid: 10, ask: 20 })
-  game.post(0, 3, Quote { bid: 70, ask: 72 })
+  game.post(0, [(3, Quote { bid: 10, ask: 20 })])
+  game.post(0, [(3, Quote { bid: 70, ask: 72 })])
   game.declare_ready(0)
-  expect game.post(0, 3, coin_toss) fails :already_ready
+  expect game.post(0, [(3, coin_toss)]) fails :already_ready
   expect game.add_leg(0, leg(:buy, 1, 0, 1)) fails :not_hunting
 
-  game.post(1, 0, Quote { bid: 1, ask: 2 })
+  game.post(1, [(0, Quote { bid: 1, ask: 2 })])
   game.open_market(edit rng)
-  expect game.post(1, 1, coin_toss) fails :not_pricing
+  expect game.post(1, [(1, coin_toss)]) fails :not_pricing
   expect game.hunt().market.quotes[0][3] == Quote { bid: 70, ask: 72 }
   expect game.hunt().market.quotes[1].map(quote => quote.bid) == [1, 45, 45, 45, 45]
 }

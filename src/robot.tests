@@ -5,7 +5,7 @@ import ./game { Game }
 fn hunt(edit playing: Game, edit rng: Rng) -> Int {
   for seat in 0..playing.ledger.chips.size {
     for slot in 0..5 {
-      playing.post(seat, slot, quote(playing.cards[slot], edit rng))
+      playing.post(seat, [(slot, quote(playing.cards[slot], edit rng))])
     }
   }
 

@@ -538,6 +538,14 @@ test "prices that a robot made final stand, and it doesn't price the next round"
   expect room.sheets()[0] == Sheet {} and room.running().ledger.chips == [500, 500, 500]
 }
 
+test "a robot that finds every claim priced just makes those prices final" {
+  var room = new_game()
+  room.send(0, "price a 1 2 b 3 4 c 5 6 d 7 8 e 9 10")
+  sheet = room.sheets()[0]
+  room.leave(0)
+  expect room.sheets()[0] == Sheet { ..sheet, is_ready: true }
+}
+
 test "a seat takes 5 rejoins at once and then one a second, whatever others do" {
   var room = Room("den")
   for client, name in people { room.join(client, name) }

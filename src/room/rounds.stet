@@ -32,13 +32,15 @@ fn Room.price_for_robots(edit self) {
   for seat, sheet in copy @sheets() {
     if @players[seat].is_person() or sheet.is_ready { continue }
     edit current = @running()
-    {
-      for slot, posted in sheet.quotes {
-        if posted is none {
-          current.post(seat, slot, robot.quote(current.cards[slot], edit rng))
-        }
+    var quotes = List<(Slot, Quote)>()
+    for slot, posted in sheet.quotes {
+      if posted is none {
+        quotes.push((slot, robot.quote(current.cards[slot], edit rng)))
       }
+    }
 
+    {
+      current.post(seat, quotes)
       current.declare_ready(seat)
     } catch e {
       panic("a robot's prices were refused: {e}")
@@ -63,7 +65,7 @@ fn Room.post(edit self, seat: Seat, quotes: [(Slot, Quote)]) {
         == old @notices + [Notice { client, text: view.sheet(current.cards, sheets[seat]) }]
   }
 
-  @running().post_all(seat, quotes)
+  @running().post(seat, quotes)
   @tell(seat, view.sheet(@running().cards, @sheets()[seat]))
 }
 
