@@ -1,7 +1,7 @@
 // Reads the lines that players type.
 import ./bet { Price, Tickets, max_tickets }
 import ./ledger { Amount }
-import ./market { Quote, Side, Slot, max_spread }
+import ./market { Quote, Side, Slot, letters, max_spread }
 
 // Everyone at a table sees a name, so it mustn't be able to pass for anything else.
 pub type Name = Text where is_name(it)
@@ -94,7 +94,8 @@ fn parse_quotes(words: [Str]) -> List<(Slot, Quote)> fails Refused {
 }
 
 fn parse_slot(word: Str) -> Slot fails Refused {
-  ["a", "b", "c", "d", "e"].find(word) else fail Refused { reason: "The claims are A to E." }
+  letters.find_where(letter => letter.equals_no_case_ascii(word))
+    else fail Refused { reason: "The claims are A to E." }
 }
 
 fn parse_quote(bid_word: Str, ask_word: Str) -> Quote fails Refused {

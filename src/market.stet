@@ -7,6 +7,9 @@ pub const max_spread = 10
 
 pub type Slot = Int where 0 <= it < hand_size  // which of the race's cards
 
+// What players call each slot.
+pub const letters: [Str; hand_size] = ["A", "B", "C", "D", "E"]
+
 // A bookmaker buys tickets at the bid, and sells them at the ask.
 pub data Quote { bid: Price, ask: Price } where is_fair_spread(bid, ask)
 

@@ -1,15 +1,16 @@
 // Puts the game into words. `names` is by seat, and each result is whole lines unless it says not.
 import unicode
-import ./bet { Bet, Seat, max_tickets }
+import ./bet { Bet, Seat, Tickets, max_tickets }
 import ./card { Card, hand_size }
 import ./finder { Find }
 import ./game { Game, Placed, Refusal, Sheet, gifts_per_round, round_count }
 import ./ledger { bonus }
-import ./market { Leg, Market, Offer, Slot, max_spread }
+import ./market { Leg, Market, Offer, Side, Slot, letters, max_spread }
 import ./order { Order, Runner }
 import ./race { Race, track_length }
 
-pub fn letter(slot: Slot) -> Str { ["A", "B", "C", "D", "E"][slot] }
+// This is part of a line.
+pub fn letter(slot: Slot) -> Str { letters[slot] }
 
 // A table that's indented, to set it apart from the commentary.
 fn columns(rows: [List<Text>], alignments: [unicode.Align] = []) -> Text {
@@ -71,11 +72,17 @@ fn price_tag(market: Market, offer: Offer) -> Text {
   if left == max_tickets { "{market.price(offer)}" } else { "{market.price(offer)}({left})" }
 }
 
+// This is part of a line, such as "2 A from ann" or, with no count, "B to ann".
+fn trade(side: Side, tickets: Tickets?, slot: Slot, rival: Str) -> Text {
+  count = if tickets is some(number) { "{number} " } else { "" }
+  "{count}{letter(slot)} {side.preposition} {rival}"
+}
+
 pub fn legs(market: Market, names: [Text], bundle: [Leg]) -> Text {
   columns(bundle.map(leg => {
     Offer { side, slot, maker } = leg.offer
-    trade = "{side.name} {leg.tickets} {letter(slot)} {side.preposition} {names[maker]}"
-    ["{trade} at {market.price(leg.offer)}", "({market.cards[slot]})"]
+    words = trade(side, leg.tickets, slot, names[maker])
+    ["{side.name} {words} at {market.price(leg.offer)}", "({market.cards[slot]})"]
   }))
 }
 
@@ -94,13 +101,13 @@ pub fn bets(cards: [Card], names: [Text], standing: [Bet], seat: Seat) -> Text {
 
   lines = columns(own.map(each => {
     slot = cards.find(each.card) else panic("a bet is on one of its round's cards")
-    trade = if each.buyer == seat {
-      "bought {each.tickets} {letter(slot)} from {names[each.seller]}"
+    (verb, words) = if each.buyer == seat {
+      ("bought", trade(:buy, each.tickets, slot, names[each.seller]))
     } else {
-      "sold {each.tickets} {letter(slot)} to {names[each.buyer]}"
+      ("sold", trade(:sell, each.tickets, slot, names[each.buyer]))
     }
 
-    ["{trade} at {each.price}", "({each.card})"]
+    ["{verb} {words} at {each.price}", "({each.card})"]
   }))
 
   (worst, best) = (bet.worst_case(own, seat).gain, bet.best_gain(own, seat))
@@ -135,7 +142,8 @@ pub fn gift(names: [Text], chips: [Int], giver: Seat, receiver: Seat, amount: In
     + "{names[giver]} has {chips[giver]}, and {names[receiver]} has {chips[receiver]}.\n"
 }
 
-// Like every other count of chips, this has no commas.
+// This is part of a line. `with_noun` would write "1,000 chips", but the board and the results show
+// chips without commas. No other count gets that high.
 pub fn in_chips(count: Int) -> Text {
   if count == 1 { "1 chip" } else { "{count} chips" }
 }
@@ -210,8 +218,8 @@ pub fn refusal(names: [Text], reason: Refusal) -> Text {
     :empty_slip => "Your slip is empty. Buy or sell something, or pass."
     :unavailable(:own_price) => "You can't bet with yourself."
     :unavailable(:too_few_left(Offer { side, slot, maker }, left)) => {
-      trade = "{side.name} {letter(slot)} {side.preposition} {names[maker]}"
-      "There's room for {left.with_noun("ticket", "tickets")} to {trade}. Type clear to start over."
+      "There's room for {left.with_noun("ticket", "tickets")} to {side.name} "
+        + "{trade(side, none, slot, names[maker])}. Type clear to start over."
     }
     :cannot_pay(shortfall) => {
       "{names[shortfall.seat]} couldn't pay: they'd be down {-shortfall.worst.gain} in all if "
