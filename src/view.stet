@@ -17,8 +17,12 @@ fn columns(rows: [List<Text>], alignments: [unicode.Align] = []) -> Text {
   unicode.format_table(rows, alignments).lines().map(line => "  {line}\n").join("")
 }
 
-pub fn round_heading(game: Game, title: Str) -> Text {
+fn round_heading(game: Game, title: Str) -> Text {
   "\n== Round {game.round} of {round_count}: {title} ==\n"
+}
+
+pub fn seating(table_name: Str, names: [Text]) -> Text {
+  "At table {table_name}: {names.join(", ")}.\n"
 }
 
 pub fn sheet(cards: [Card], sheet: Sheet) -> Text {
@@ -36,11 +40,21 @@ pub fn sheet(cards: [Card], sheet: Sheet) -> Text {
   columns(rows, [:left, :left, :right, :right])
 }
 
-pub const pricing_hint: Text = """
+const pricing_hint: Text = """
   A ticket pays 100 chips if its claim comes true. Post a buying and a selling
   price for each, at most {max_spread} apart, as in: price A 30 40 B 55 65. Then type ready.
 
   """
+
+// What a player sees in the pricing. `own` and `chips` are theirs.
+pub fn pricing(game: Game, own: Sheet, chips: Int, left: Duration) -> Text {
+  round_heading(game, "post your prices")
+    + sheet(game.cards, own)
+    + pricing_hint
+    + "You have {in_chips(chips)}. {time_left(left)}"
+}
+
+pub fn hunt_heading(game: Game) -> Text { round_heading(game, "the hunt") }
 
 // The claims, and everyone's chips and prices.
 pub fn board(market: Market, names: [Text], chips: [Int]) -> Text {
@@ -118,10 +132,18 @@ fn signed(gain: Int) -> Text {
   if gain > 0 { "+{gain}" } else { "{gain}" }
 }
 
-pub fn hunting_hint(rival: Str) -> Text {
-  "Your turn. Fill your slip, as in: buy 2 A from {rival}, or sell B to {rival}.\n"
-    + "Then submit, or else pass. "
+pub fn turn_order(names: [Text], turns: [Seat]) -> Text {
+  "Turns: {turns.map(seat => names[seat]).join(", ")}.\n"
 }
+
+pub fn your_turn(rival: Str, left: Duration) -> Text {
+  "Your turn. Fill your slip, as in: buy 2 A from {rival}, or sell B to {rival}.\n"
+    + "Then submit, or else pass. {time_left(left)}"
+}
+
+pub fn rivals_turn(hunter: Str, left: Duration) -> Text { "{hunter} is hunting. {time_left(left)}" }
+
+pub fn robots_turn(hunter: Str) -> Text { "{hunter} is hunting.\n" }
 
 // Says what a bundle was, and what the check of every finishing order found.
 pub fn verdict(market: Market, names: [Text], hunter: Seat, placed: Placed) -> Text {
@@ -144,13 +166,20 @@ pub fn gift(names: [Text], chips: [Int], giver: Seat, receiver: Seat, amount: In
 
 // This is part of a line. `with_noun` would write "1,000 chips", but the board and the results show
 // chips without commas. No other count gets that high.
-pub fn in_chips(count: Int) -> Text {
+fn in_chips(count: Int) -> Text {
   if count == 1 { "1 chip" } else { "{count} chips" }
 }
 
 pub fn missed(market: Market, names: [Text], find: Find) -> Text {
   "You left a sure thing behind, worth at least {find.least_gain}:\n{legs(market, names, find.legs)}"
 }
+
+pub fn race_begins(game: Game) -> Text {
+  round_heading(game, "the race") + "No more bets. They're off!\n"
+}
+
+pub const race_is_on = "The race is on.\n"
+pub const between_rounds = "The next round is about to start.\n"
 
 pub const rolls_per_picture = 2
 
@@ -203,7 +232,7 @@ pub fn winners(names: [Text], chips: [Int]) -> Text {
   "\n{best.join(" and ")} {if best.size == 1 { "wins" } else { "tie" }} with {in_chips(most)}!\n"
 }
 
-pub fn time_left(left: Duration) -> Text {
+fn time_left(left: Duration) -> Text {
   "{max(left.ms(), 0).ceil_div(1000).with_noun("second", "seconds")} left.\n"
 }
 

@@ -12,6 +12,8 @@ pub fn Room.is_due(self, now: MonotonicTime) -> Bool { @deadline is some(time) a
 
 fn Room.due_at(self) -> MonotonicTime { @deadline else panic("a game always has a deadline") }
 
+fn Room.time_left(self) -> Duration { @due_at() - Clock.monotonic() }
+
 // Gives the stage that has just begun its time. In a race, each picture starts the clock again.
 fn Room.start_clock(edit self) {
   now = Clock.monotonic()

@@ -32,29 +32,25 @@ fn Room.scene(self, seat: Seat) -> Text {
   current = @game else return @seating()
   match current.phase {
     :pricing(sheets) => {
-      view.round_heading(current, "post your prices")
-        + view.sheet(current.cards, sheets[seat])
-        + view.pricing_hint
-        + "You have {view.in_chips(current.ledger.chips[seat])}. {@time_left()}"
+      view.pricing(current, sheets[seat], current.ledger.chips[seat], @time_left())
     }
     :hunting(_) => @board() + @slip(seat) + @turn_prompt(seat)
-    :racing(_) => "The race is on.\n"
-    :settled => "The next round is about to start.\n"
+    :racing(_) => view.race_is_on
+    :settled => view.between_rounds
   }
 }
 
 fn Room.turn_prompt(self, seat: Seat) -> Text {
   hunter = @hunt().turns[0]
-  if not @players[hunter].is_person() { return "{@players[hunter].name} is hunting.\n" }
-  if seat != hunter { return "{@players[hunter].name} is hunting. {@time_left()}" }
-  view.hunting_hint(@players[(seat + 1) % @players.size].name) + @time_left()
+  if not @players[hunter].is_person() { return view.robots_turn(@players[hunter].name) }
+  if seat != hunter { return view.rivals_turn(@players[hunter].name, @time_left()) }
+  view.your_turn(@players[(seat + 1) % @players.size].name, @time_left())
 }
 
-fn Room.seating(self) -> Text { "At table {@name}: {@names().join(", ")}.\n" }
+fn Room.seating(self) -> Text { view.seating(@name, @names()) }
 
 fn Room.board(self) -> Text {
-  view.round_heading(@running(), "the hunt")
-    + view.board(@hunt().market, @names(), @running().ledger.chips)
+  view.hunt_heading(@running()) + view.board(@hunt().market, @names(), @running().ledger.chips)
 }
 
 fn Room.slip(self, seat: Seat) -> Text { view.slip(@hunt().market, @names(), @hunt().slips[seat]) }
@@ -62,5 +58,3 @@ fn Room.slip(self, seat: Seat) -> Text { view.slip(@hunt().market, @names(), @hu
 fn Room.bets(self, seat: Seat) -> Text {
   view.bets(@running().cards, @names(), @running().ledger.bets, seat)
 }
-
-fn Room.time_left(self) -> Text { view.time_left(@due_at() - Clock.monotonic()) }

@@ -84,7 +84,7 @@ fn Room.begin_hunt(edit self) {
 
   var rng = fresh_rng()
   @running().open_market(edit rng)
-  @announce(@board() + "Turns: {@hunt().turns.map(seat => @players[seat].name).join(", ")}.\n")
+  @announce(@board() + view.turn_order(@names(), @hunt().turns))
   @begin_turn()
 }
 
@@ -163,7 +163,7 @@ fn Room.begin_race(edit self) {
   @running().run_race(edit rng)
   @rolls_shown = 0
   @start_clock()
-  @announce(view.round_heading(@running(), "the race") + "No more bets. They're off!\n")
+  @announce(view.race_begins(@running()))
 }
 
 // Now that it's too late to use them, shows each person a sure thing that was still on offer.
