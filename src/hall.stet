@@ -5,6 +5,7 @@ import shared_state { SharedState, Table, Tx, Visitor }
 import tasks
 import ./command { Move, Name, Refused, no_such_seat }
 import ./room { ClientId, Room }
+import ./view
 
 const max_outbox_size = 64 << 10  // A client that falls further behind than this is disconnected.
 const max_unattended = 1000
@@ -136,7 +137,7 @@ pub fn Hall.advance(edit self, edit tx: Tx, table_name: Name) {
 
 pub fn Hall.call_off(edit self, edit tx: Tx, table_name: Name) {
   edit found = @rooms.get_to_edit(table_name) else return
-  found.end_game("The server made a mistake, and this game is called off. Sorry.\n")
+  found.end_game(view.called_off)
   @deliver(edit tx, table_name)
   @keep_or_close(table_name)
 }

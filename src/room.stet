@@ -123,9 +123,7 @@ pub fn Room.play(edit self, client: ClientId, move: Move) fails Refused {
   }
 
   seat = @seat_of(client)
-  if @game is none and move is not (:look | :robots(_) | :start) {
-    fail Refused { reason: "The game hasn't started. Type start." }
-  }
+  if @game is none and move is not (:look | :robots(_) | :start) { fail view.not_started }
 
   {
     match move {
@@ -138,7 +136,7 @@ pub fn Room.play(edit self, client: ClientId, move: Move) fails Refused {
       :trade(trade) => @add_to_slip(seat, trade)
       :clear => @clear_slip(seat)
       :submit => @submit(seat)
-      :pass => @pass(seat, "passes")
+      :pass => @pass(seat)
       :give(amount, receiver) => @give(seat, receiver, amount)
     }
   } catch game.Refusal(refusal) {

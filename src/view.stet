@@ -1,10 +1,15 @@
-// Puts the game into words. `names` is by seat, and each result is whole lines unless it says not.
+// Puts all that a table says into words. `names` is by seat, and each result is whole lines unless
+// it says not.
+part view/seats, view/refusals
+
 import unicode
 import ./bet { Bet, Seat, Tickets, max_tickets }
 import ./card { Card, hand_size }
+import ./command { Refused }
 import ./finder { Find }
 import ./game { Game, Placed, Refusal, Sheet, gifts_per_round, round_count }
 import ./ledger { bonus }
+import ./manual
 import ./market { Leg, Market, Offer, Side, Slot, letters, max_spread }
 import ./order { Order, Runner }
 import ./race { Race, track_length }
@@ -21,9 +26,7 @@ fn round_heading(game: Game, title: Str) -> Text {
   "\n== Round {game.round} of {round_count}: {title} ==\n"
 }
 
-pub fn seating(table_name: Str, names: [Text]) -> Text {
-  "At table {table_name}: {names.join(", ")}.\n"
-}
+pub const game_begins: Text = "\n{manual.form_guide}"
 
 pub fn sheet(cards: [Card], sheet: Sheet) -> Text {
   var rows: List<List<Text>> = [["", "claim", "you buy at", "you sell at"]]
@@ -53,6 +56,8 @@ pub fn pricing(game: Game, own: Sheet, chips: Int, left: Duration) -> Text {
     + pricing_hint
     + "You have {in_chips(chips)}. {time_left(left)}"
 }
+
+pub fn is_ready(name: Str) -> Text { "{name} is ready.\n" }
 
 pub fn hunt_heading(game: Game) -> Text { round_heading(game, "the hunt") }
 
@@ -145,6 +150,10 @@ pub fn rivals_turn(hunter: Str, left: Duration) -> Text { "{hunter} is hunting. 
 
 pub fn robots_turn(hunter: Str) -> Text { "{hunter} is hunting.\n" }
 
+pub fn passes(name: Str, is_out_of_time: Bool) -> Text {
+  if is_out_of_time { "{name} runs out of time.\n" } else { "{name} passes.\n" }
+}
+
 // Says what a bundle was, and what the check of every finishing order found.
 pub fn verdict(market: Market, names: [Text], hunter: Seat, placed: Placed) -> Text {
   worst = bet.worst_case(placed.bets, hunter)
@@ -232,35 +241,12 @@ pub fn winners(names: [Text], chips: [Int]) -> Text {
   "\n{best.join(" and ")} {if best.size == 1 { "wins" } else { "tie" }} with {in_chips(most)}!\n"
 }
 
-fn time_left(left: Duration) -> Text {
-  "{max(left.ms(), 0).ceil_div(1000).with_noun("second", "seconds")} left.\n"
+pub const called_off = "The server made a mistake, and this game is called off. Sorry.\n"
+
+pub fn game_ends(last_words: Str, table_name: Str, names: [Text]) -> Text {
+  "{last_words}{seating(table_name, names)}Type start to play again.\n"
 }
 
-// This has no line break.
-pub fn refusal(names: [Text], reason: Refusal) -> Text {
-  match reason {
-    :not_pricing => "It isn't time to post prices."
-    :already_ready => "Your prices are final."
-    :unpriced(slot) => "You haven't priced {letter(slot)} yet."
-    :not_hunting => "It isn't time to bet."
-    :not_your_turn => "It isn't your turn, but you can fill your slip while you wait."
-    :empty_slip => "Your slip is empty. Buy or sell something, or pass."
-    :unavailable(:own_price) => "You can't bet with yourself."
-    :unavailable(:too_few_left(Offer { side, slot, maker }, left)) => {
-      "There's room for {left.with_noun("ticket", "tickets")} to {side.name} "
-        + "{trade(side, none, slot, names[maker])}. Type clear to start over."
-    }
-    :cannot_pay(shortfall) => {
-      "{names[shortfall.seat]} couldn't pay: they'd be down {-shortfall.worst.gain} in all if "
-        + "the runners finish {shortfall.worst.order}. Type clear to start over."
-    }
-    :gift_to_self => "You can't give chips to yourself."
-    :gifts_over => "There are no more gifts in this game."
-    :betting_open => "Gifts have to wait until the betting is over."
-    :out_of_gifts => "You've made your {gifts_per_round} gifts for this round."
-    :cannot_give(:only_has(chips)) => "You only have {in_chips(chips)}."
-    :cannot_give(:at_stake(loss, spare)) => {
-      "Your bets could lose {loss}, so you can only spare {in_chips(spare)}."
-    }
-  }
+fn time_left(left: Duration) -> Text {
+  "{max(left.ms(), 0).ceil_div(1000).with_noun("second", "seconds")} left.\n"
 }

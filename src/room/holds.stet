@@ -6,8 +6,6 @@ const hold_time = 90s
 // A return is announced too. Each seat has its own limit, so that nobody else can use it up.
 const rejoining_pace = BucketLimit { n: 1, per: 1s, burst: 5 }
 
-const taken_back = "Your seat was taken back from another connection.\n"
-
 // The client's connection has ended, and they didn't ask to go.
 pub fn Room.cut_off(edit self, client: ClientId) {
   // The game and its clock go on as they were, with just this client's seat held.
@@ -22,8 +20,7 @@ pub fn Room.cut_off(edit self, client: ClientId) {
   if @game is none { return @leave(client) }
   seat = @seat_of(client)
   @players[seat].occupant = :held(Clock.monotonic() + hold_time)
-  name = @players[seat].name
-  @announce("{name} is cut off. Their seat is held for {hold_time.seconds()} seconds.\n")
+  @announce(view.is_cut_off(@players[seat].name, hold_time))
 }
 
 pub fn Room.is_anyone_held(self) -> Bool { @players.any(player => player.occupant is :held(_)) }
@@ -59,7 +56,7 @@ fn Room.hand_to_robot(edit self, seat: Seat) {
   claim old @game is some(before) and @game is some(after) and after.ledger == before.ledger
   claim if is_within_turn_limit(old self) { is_within_turn_limit(self) }
 
-  @announce("{@players[seat].name} leaves the table. A robot plays on for them.\n")
+  @announce(view.robot_plays_on(@players[seat].name))
   @players[seat].occupant = :departed
   @retime_turn(seat)
   if @running().phase is :pricing(_) {
@@ -102,7 +99,7 @@ pub fn Room.rejoin(edit self, client: ClientId, name: Name, key: Str) -> ClientI
       (old @notices).get(at) == notice
         or notice.client == client
         or notice.text == "{name} is back.\n"
-        or (result == notice.client and notice.text == taken_back)
+        or (result == notice.client and notice.text == view.taken_back)
     }
   }
 
@@ -118,13 +115,13 @@ pub fn Room.rejoin(edit self, client: ClientId, name: Name, key: Str) -> ClientI
 
   seat = @players.find_where(player => player.answers_to(name, key)) else fail no_such_seat
   if @players[seat].rejoins.try_take(rejoining_pace, Clock.monotonic()) is :wait(_) {
-    fail Refused { reason: "That seat is being taken back too often. Try again soon." }
+    fail view.rejoined_too_often
   }
 
-  @tell(seat, taken_back)
+  @tell(seat, view.taken_back)
   previous = replace(edit @players[seat].occupant, :person(client))
   @retime_turn(seat)
-  @announce("{name} is back.\n")
+  @announce(view.is_back(name))
   @tell(seat, @scene(seat))
   if @game is not none { @tell(seat, @bets(seat)) }
   if previous is :person(displaced) { displaced } else { none }

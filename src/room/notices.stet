@@ -1,4 +1,4 @@
-// Who is told what, and which parts of the game each seat is shown.
+// Who is told what, and which parts of the game each seat is shown. The words are the view's.
 part of room
 
 // Text to send to a client, in whole lines.

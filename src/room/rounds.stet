@@ -3,18 +3,16 @@ part of room
 
 fn Room.start(edit self) fails Refused {
   @check_not_started()
-  if @players.size < 2 {
-    fail Refused { reason: "You need a rival. Wait for one, or type robots 2." }
-  }
+  if @players.size < 2 { fail view.no_rival }
 
   var rng = fresh_rng()
   @game = Game(@players.size, edit rng)
-  @announce("\n{manual.form_guide}")
+  @announce(view.game_begins)
   @begin_pricing()
 }
 
 fn Room.check_not_started(self) fails Refused {
-  if @game is not none { fail Refused { reason: "The game has already started." } }
+  if @game is not none { fail view.already_started }
 }
 
 fn Room.begin_pricing(edit self) {
@@ -71,7 +69,7 @@ fn Room.post(edit self, seat: Seat, quotes: [(Slot, Quote)]) {
 
 fn Room.declare_ready(edit self, seat: Seat) {
   @running().declare_ready(seat)
-  @announce("{@players[seat].name} is ready.\n")
+  @announce(view.is_ready(@players[seat].name))
   @begin_hunt_if_ready()
 }
 
@@ -133,11 +131,11 @@ fn Room.submit(edit self, seat: Seat) {
   @begin_turn()
 }
 
-fn Room.pass(edit self, seat: Seat, verb: Str) {
+fn Room.pass(edit self, seat: Seat, is_out_of_time: Bool = false) {
   claim if succeeds { has_moved_on(old self, self) }
 
   @running().pass(seat)
-  @announce("{@players[seat].name} {verb}.\n")
+  @announce(view.passes(@players[seat].name, is_out_of_time))
   @begin_turn()
 }
 
@@ -145,11 +143,11 @@ fn Room.pass(edit self, seat: Seat, verb: Str) {
 fn Room.finish_turn(edit self, seat: Seat) {
   claim if succeeds { has_moved_on(old self, self) }
 
-  if @players[seat].is_person() { return @pass(seat, "runs out of time") }
+  if @players[seat].is_person() { return @pass(seat, is_out_of_time: true) }
 
   var rng = fresh_rng()
   legs = robot.bundle(@hunt().market, @running().ledger, seat, edit rng)
-  if legs.is_empty() { return @pass(seat, "passes") }
+  if legs.is_empty() { return @pass(seat) }
   @running().clear_slip(seat)
   for leg in legs { @running().add_leg(seat, leg) }
   @submit(seat)
@@ -201,7 +199,7 @@ pub fn Room.end_game(edit self, last_words: Str) {
   @game = none
   @stop_clock()
   @players.retain(player => player.occupant is :person(_) | :robot)
-  @announce("{last_words}{@seating()}Type start to play again.\n")
+  @announce(view.game_ends(last_words, @name, @names()))
 }
 
 // Each draw has a seed of its own, so nothing that players have seen tells them the next dice.

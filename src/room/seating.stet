@@ -17,20 +17,14 @@ pub fn Room.join(edit self, client: ClientId, name: Name) fails Refused {
     @players == old @players
   }
 
-  if @game is not none {
-    fail Refused { reason: "That table is in a game. Wait, or try another: join {name} TABLE." }
-  }
-
-  if @players.size >= max_seats {
-    fail Refused { reason: "That table is full. Try another: join {name} TABLE." }
-  }
-
-  if @names().has(name) { fail Refused { reason: "That name is taken at this table." } }
+  if @game is not none { fail view.table_in_game(name) }
+  if @players.size >= max_seats { fail view.table_full(name) }
+  if @names().has(name) { fail view.name_taken }
   @spend_table_allowance()
   key = SeatKey()
   @players.push(Player(name, :person(client), key))
-  @announce("{name} sits down. {@seating()}")
-  @tell(@players.size - 1, "If you're cut off, type: rejoin {name} {@name} {key.text}\n")
+  @announce(view.sits_down(name, @name, @names()))
+  @tell(@players.size - 1, view.way_back(name, @name, key.text))
   @tell(@players.size - 1, manual.lobby_hint)
 }
 
@@ -47,7 +41,7 @@ pub fn Room.leave(edit self, client: ClientId) {
 
   seat = @seat_of(client)
   if @game is none {
-    @announce("{@players[seat].name} leaves the table.\n")
+    @announce(view.leaves(@players[seat].name))
     @players.remove(seat)
     return
   }
@@ -67,10 +61,7 @@ spec fn waits_for_people(was: Room, now: Room) -> Bool {
 fn Room.seat_robots(edit self, count: Int) fails Refused {
   @check_not_started()
   free_seats = max_seats - @players.count(player => player.is_person())
-  if count > free_seats {
-    fail Refused { reason: "There's only room for {free_seats.with_noun("robot", "robots")}." }
-  }
-
+  if count > free_seats { fail view.too_many_robots(free_seats) }
   @spend_table_allowance()
   @players.retain(player => player.is_person())
   free_names = robot.names.filter(name => not @players.any(player => player.name == name))
@@ -80,7 +71,7 @@ fn Room.seat_robots(edit self, count: Int) fails Refused {
 
 fn Room.spend_table_allowance(edit self) fails Refused {
   if @table_allowance.try_take(table_seating_pace, Clock.monotonic()) is :wait(_) {
-    fail Refused { reason: "The seats at table {@name} are changing too fast. Try again soon." }
+    fail view.table_changing_too_fast(@name)
   }
 }
 
@@ -105,5 +96,5 @@ spec fn sits_at(room: Room, client: ClientId, seat: Int) -> Bool {
 }
 
 fn Room.seat_named(self, name: Name) -> Seat fails Refused {
-  @names().find(name) else fail Refused { reason: "There's no {name} at this table." }
+  @names().find(name) else fail view.no_such_player(name)
 }
