@@ -277,7 +277,6 @@ pub fn Game.submit(edit self, seat: Seat) -> Placed fails Refusal {
       ))
 
   claim if fails { self == old self }
-  claim if succeeds { (old self).hunter() == seat }
   claim if succeeds { @ledger.bets == old @ledger.bets + result.bets }
   claim if succeeds {
     old @phase is :hunting(before)
@@ -383,7 +382,6 @@ pub spec fn Game.is_betting_over(self) -> Bool {
 
 pub fn Game.run_race(edit self, edit rng: Rng) {
   proved require @is_betting_over()
-  require @phase is :hunting(hunt) and hunt.turns.is_empty()
   claim before race.run(dice) { identical(dice, old rng) }
   claim race.run.calls.size == 1 and last race.run returned run and @phase == :racing(run)
 

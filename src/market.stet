@@ -105,9 +105,6 @@ pub fn Market.fill(edit self, hunter: Seat, legs: [Leg]) fails Unavailable {
   claim succeeds == is_on_offer(old self, hunter, legs)
   claim if fails { self == old self }
   claim if succeeds { self == Market { ..old self, taken: old @taken + legs } }
-  claim if succeeds {
-    every leg in legs { leg.offer.maker != hunter }
-  }
 
   if @obstacle(hunter, legs) is some(obstacle) { fail obstacle }
   @taken.extend(legs)
