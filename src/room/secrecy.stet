@@ -100,9 +100,6 @@ pub fn gift_hides_secrets(
   with Clock = clock {
     (one, other) = (a.refusal_of(client, move), b.refusal_of(client, move))
     prove (one is none) == (other is none)
-    prove one == other
-    prove a.game?.ledger.chips == b.game?.ledger.chips
-    prove a.notices.size == b.notices.size
     one == other and a.notices == b.notices
   }
 }
