@@ -14,8 +14,8 @@ None.
    posted, for no more tickets than they have left.
 5. Nobody sees my prices until everyone's are final, and nobody else is sent my slip or my key.
 6. The dice aren't rolled until the betting is over.
-7. Going quiet, leaving, dropping and returning never move a chip or undo a bet, and never stretch
-   the pricing past 4 minutes or a turn past 2.
+7. Going quiet, leaving, dropping and returning never move a chip or undo a bet. Nor can they hold
+   up the table beyond its time limits, such as 4 minutes for the pricing and 2 for a turn.
 8. Only my key gives another connection my seat, and one connection at most has it. No robot acts
    for me while I'm connected or my seat is held.
 9. Only I can give away my chips. A robot never gives, even when it plays my seat.
