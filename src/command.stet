@@ -39,6 +39,9 @@ pub data Refused { reason: Text }
 // This doesn't say which of the three was wrong.
 pub const no_such_seat: Refused = Refused { reason: "No seat matches that name, table and key." }
 
+// Each line is put in lower case as it's read.
+const typed_letters: List<Text> = letters.map(letter => letter.lower_ascii())
+
 pub fn is_name(word: Str) -> Bool {
   1 <= word.size <= 12 and word[0].is_letter() and word.bytes.all(b => b is 'a'..='z' | '0'..='9')
 }
@@ -94,8 +97,7 @@ fn parse_quotes(words: [Str]) -> List<(Slot, Quote)> fails Refused {
 }
 
 fn parse_slot(word: Str) -> Slot fails Refused {
-  letters.find_where(letter => letter.equals_no_case_ascii(word))
-    else fail Refused { reason: "The claims are A to E." }
+  typed_letters.find(word) else fail Refused { reason: "The claims are A to E." }
 }
 
 fn parse_quote(bid_word: Str, ask_word: Str) -> Quote fails Refused {
